@@ -1,0 +1,14 @@
+# Notes
+
+## Open questions about the spec
+- **Must a box be reachable from a door?** The spec only speaks of what is beneath a box, so only that is a rule. Every box can be lowered into place from above, but one may stand behind a box that leaves later.
+- **How is weight divided among several supporters?** The spec doesn't say. It's divided in proportion to the area that touches each. Leverage and toppling aren't modeled.
+- **Does "beneath" need contact?** For the loading order it doesn't: nothing is slid under an overhang. For "sits on" it does: a box may hang over one that leaves earlier if there's a gap between them.
+
+## Rules that must always hold
+1. Every box is inside its container, in an orientation that it allows, and no two boxes intersect.
+2. Every box rests on the floor, or has the required share of its base on the tops of other boxes.
+3. No box carries more than its limit, counting all the weight that comes down the stack, and nor does a container.
+4. A box is loaded after everything beneath it.
+5. A box never sits on one that must leave earlier.
+6. No box is lost or packed twice: each is either placed or left over with a reason.
