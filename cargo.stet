@@ -1,0 +1,69 @@
+// What the caller supplies: boxes and containers. Lengths and weights are whole numbers, in any
+// units. Their upper limits keep areas and loads exact in 64 bits.
+
+pub const longest = 1_000_000_000
+pub const heaviest = 1_000_000_000_000
+
+pub type Length = Int where 1 <= it <= longest
+pub type Weight = Int where 0 <= it <= heaviest
+
+// How much of a box's base has to rest on other boxes, unless it's on the floor.
+pub type Percent = Int where 1 <= it <= 100
+
+// An upright box has its height pointing up, one on its side has its width, and one on its end has
+// its length. A turned one has then had a quarter turn, as seen from above.
+pub type Orientation = upright | upright_turned | on_side | on_side_turned | on_end | on_end_turned
+
+pub type Orientations = List<Orientation> where it.size > 0
+
+pub const this_side_up: Orientations = [:upright, :upright_turned]
+
+pub const any_side_up: Orientations = [
+  :upright,
+  :upright_turned,
+  :on_side,
+  :on_side_turned,
+  :on_end,
+  :on_end_turned,
+]
+
+pub data Box {
+  length: Length,
+  width: Length,
+  height: Length,
+  weight: Weight,
+  // The most weight that it can have on top of it, whichever side is up.
+  max_load: Weight = heaviest,
+  orientations: Orientations = this_side_up,
+  // Where it's unloaded. Boxes with lower numbers leave earlier.
+  stop: Int = 1,
+}
+
+// The sizes are those of the inside, and max_weight is for the boxes alone.
+pub data Container { length: Length, width: Length, height: Length, max_weight: Weight = heaviest }
+
+// A box's size along the container's length, width and height.
+pub data Extent { length: Length, width: Length, height: Length }
+
+internal fn Box.extent(self, orientation: Orientation) -> Extent {
+  match orientation {
+    :upright => Extent { length: @length, width: @width, height: @height }
+    :upright_turned => Extent { length: @width, width: @length, height: @height }
+    :on_side => Extent { length: @length, width: @height, height: @width }
+    :on_side_turned => Extent { length: @height, width: @length, height: @width }
+    :on_end => Extent { length: @height, width: @width, height: @length }
+    :on_end_turned => Extent { length: @width, width: @height, height: @length }
+  }
+}
+
+pub fn Box.volume(self) -> i128 { i128(@length) * @width * @height }
+
+// Whether the box is small enough for the empty container, in some orientation that it allows.
+internal fn Box.fits_inside(self, container: Container) -> Bool {
+  @orientations.any(orientation => {
+    extent = @extent(orientation)
+    extent.length <= container.length
+      and extent.width <= container.width
+      and extent.height <= container.height
+  })
+}
