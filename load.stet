@@ -1,0 +1,103 @@
+// The boxes in one container. Load.add is the only way in, and it enforces every rule, so the
+// search for good positions can't produce an unsafe load.
+
+import ./cargo { Box, Container, Orientation, Percent, Weight }
+import ./space { Area, Position, Space }
+
+// Why a box wasn't placed. A box's id is its position in the list that the caller gave.
+pub type Reason =
+  // It's too large for the empty container, in every orientation that it allows.
+  | too_large
+  // It would take the container over its max_weight.
+  | too_heavy
+  | no_room
+  // There's room, but too little of its base would be supported.
+  | unsupported
+  // It would sit on the box with this id, which leaves earlier.
+  | would_block(Size)
+
+// Where a box touches one below it. The step is that box's position in the loading order.
+pub data Contact { step: Size, area: Area }
+
+pub data Placement {
+  id: Size,
+  box: Box,
+  orientation: Orientation,
+  space: Space,
+  // This is empty for a box on the floor.
+  rests_on: List<Contact>,
+}
+
+pub type Load {
+  pub readonly container: Container,
+  pub readonly min_support: Percent,
+  // These are in the order for loading.
+  pub readonly placements: List<Placement>,
+  pub readonly weight: Weight,
+}
+
+internal fn Load.empty(container: Container, min_support: Percent) -> Load {
+  Load { container, min_support, placements: [], weight: 0 }
+}
+
+// Lowers a box from above until it meets the floor or another box, and leaves it there if the rules
+// allow. Since nothing can get under an earlier box, the order of these calls is a loading order.
+internal fn Load.add(
+  edit self,
+  id: Size,
+  box: Box,
+  orientation: Orientation,
+  x: Position,
+  y: Position,
+) -> Space fails Reason {
+  require box.orientations.has(orientation)
+
+  if not @can_take_weight(box) { fail :too_heavy }
+  extent = box.extent(orientation)
+  z = landing_height(@placements, Space.at(x, y, 0, extent))
+  space = Space.at(x, y, z, extent)
+  if not space.is_inside(@container) { fail :no_room }
+  rests_on = contacts(@placements, space)
+  @check_footing(box, space, rests_on)
+
+  @placements.push(Placement { id, box, orientation, space, rests_on })
+  @weight += box.weight
+  space
+}
+
+internal fn Load.can_take_weight(self, box: Box) -> Bool {
+  @weight + box.weight <= @container.max_weight
+}
+
+// Checks that the boxes at these contacts can hold a new one up.
+internal fn Load.check_footing(self, box: Box, space: Space, rests_on: [Contact]) fails Reason {
+  if space.z > 0 and i128(contact_area(rests_on)) * 100 < i128(space.base_area()) * @min_support {
+    fail :unsupported
+  }
+
+  for contact in rests_on {
+    below = @placements[contact.step]
+    if below.box.stop < box.stop { fail :would_block(below.id) }
+  }
+}
+
+fn landing_height(placements: [Placement], column: Space) -> Position {
+  var height = 0
+  for placed in placements {
+    if placed.space.shares_column(column) { height = max(height, placed.space.top()) }
+  }
+
+  height
+}
+
+fn contacts(placements: [Placement], space: Space) -> List<Contact> {
+  var found = List<Contact>()
+  for step, placed in placements {
+    area = space.area_on(placed.space)
+    if area > 0 { found.push(Contact { step, area }) }
+  }
+
+  found
+}
+
+fn contact_area(rests_on: [Contact]) -> Int { rests_on.sum(contact => contact.area) }

@@ -1,0 +1,44 @@
+// The geometry of upright blocks inside a container.
+
+import ./cargo { Container, Extent, Length, longest }
+
+pub type Position = Int where 0 <= it <= longest
+pub type Area = Int where 0 <= it <= longest * longest
+
+// The space that a box takes up. x runs along the container's length from the back wall, y across
+// its width, and z up from the floor. They give the corner that's nearest to (0, 0, 0).
+pub data Space {
+  x: Position,
+  y: Position,
+  z: Position,
+  length: Length,
+  width: Length,
+  height: Length,
+}
+
+internal fn Space.at(x: Position, y: Position, z: Position, extent: Extent) -> Space {
+  Space { x, y, z, length: extent.length, width: extent.width, height: extent.height }
+}
+
+pub fn Space.x_end(self) -> Int { @x + @length }
+pub fn Space.y_end(self) -> Int { @y + @width }
+pub fn Space.top(self) -> Int { @z + @height }
+
+internal fn Space.base_area(self) -> Area { @length * @width }
+
+internal fn Space.is_inside(self, container: Container) -> Bool {
+  @x_end() <= container.length and @y_end() <= container.width and @top() <= container.height
+}
+
+// Whether the two overlap when they're seen from above. Sharing an edge doesn't count.
+internal fn Space.shares_column(self, other: Space) -> Bool {
+  @x < other.x_end() and other.x < @x_end() and @y < other.y_end() and other.y < @y_end()
+}
+
+// The area of this space's base that touches the top of another.
+internal fn Space.area_on(self, below: Space) -> Area {
+  if below.top() != @z or not @shares_column(below) { return 0 }
+  length = min(@x_end(), below.x_end()) - max(@x, below.x)
+  width = min(@y_end(), below.y_end()) - max(@y, below.y)
+  length * width
+}
