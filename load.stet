@@ -1,6 +1,8 @@
 // The boxes in one container. Load.add is the only way in, and it enforces every rule, so the
 // search for good positions can't produce an unsafe load.
 
+part crushing
+
 import ./cargo { Box, Container, Orientation, Percent, Weight }
 import ./space { Area, Position, Space }
 
@@ -15,6 +17,8 @@ pub type Reason =
   | unsupported
   // It would sit on the box with this id, which leaves earlier.
   | would_block(Size)
+  // It would put the box with this id over its max_load.
+  | would_crush(Size)
 
 // Where a box touches one below it. The step is that box's position in the loading order.
 pub data Contact { step: Size, area: Area }
@@ -34,10 +38,12 @@ pub type Load {
   // These are in the order for loading.
   pub readonly placements: List<Placement>,
   pub readonly weight: Weight,
+  // The grains of weight on top of each placement.
+  carried: List<Int>,
 }
 
 internal fn Load.empty(container: Container, min_support: Percent) -> Load {
-  Load { container, min_support, placements: [], weight: 0 }
+  Load { container, min_support, placements: [], weight: 0, carried: [] }
 }
 
 // Lowers a box from above until it meets the floor or another box, and leaves it there if the rules
@@ -58,8 +64,10 @@ internal fn Load.add(
   space = Space.at(x, y, z, extent)
   if not space.is_inside(@container) { fail :no_room }
   rests_on = contacts(@placements, space)
-  @check_footing(box, space, rests_on)
+  gains = @check_footing(box, space, rests_on)
 
+  for gain in gains { @carried[gain.step] += gain.grains }
+  @carried.push(0)
   @placements.push(Placement { id, box, orientation, space, rests_on })
   @weight += box.weight
   space
@@ -69,8 +77,14 @@ internal fn Load.can_take_weight(self, box: Box) -> Bool {
   @weight + box.weight <= @container.max_weight
 }
 
-// Checks that the boxes at these contacts can hold a new one up.
-internal fn Load.check_footing(self, box: Box, space: Space, rests_on: [Contact]) fails Reason {
+// Checks that the boxes at these contacts can hold a new one up, and returns the weight that each
+// box in the stack would gain.
+internal fn Load.check_footing(
+  self,
+  box: Box,
+  space: Space,
+  rests_on: [Contact],
+) -> ignorable List<Share> fails Reason {
   if space.z > 0 and i128(contact_area(rests_on)) * 100 < i128(space.base_area()) * @min_support {
     fail :unsupported
   }
@@ -79,6 +93,8 @@ internal fn Load.check_footing(self, box: Box, space: Space, rests_on: [Contact]
     below = @placements[contact.step]
     if below.box.stop < box.stop { fail :would_block(below.id) }
   }
+
+  pass_down(@placements, @carried, rests_on, box.weight)
 }
 
 fn landing_height(placements: [Placement], column: Space) -> Position {

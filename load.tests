@@ -1,4 +1,4 @@
-import ./cargo { Length, longest }
+import ./cargo { Length, heaviest, longest }
 
 fn empty_van(min_support: Percent = 75) -> Load {
   Load.empty(Container { length: 20, width: 1, height: 4, max_weight: 100 }, min_support)
@@ -59,4 +59,52 @@ test "support is exact at the largest sizes" {
   slab = Box { length: longest, width: longest, height: 1, weight: 1 }
   load.lower(Box { ..slab, length: longest - 1 }, 0)
   expect load.lower(slab, 0) fails :unsupported
+}
+
+fn Load.weights_on(self) -> List<Int> { List.filled_by(@placements.size, step => @weight_on(step)) }
+
+test "weight passes through a strong box to a weak one" {
+  var load = empty_van()
+  load.lower(Box { ..plank(2), max_load: 10 }, 0)
+  load.lower(plank(2, weight: 4), 0)
+  before = load
+  expect load.lower(plank(2, weight: 7), 0) fails :would_crush(10)
+  expect load == before
+  load.lower(plank(2, weight: 6), 0)
+  expect load.weights_on() == [10, 6, 0]
+}
+
+test "weight is divided by the area of contact, and an overhang's weight isn't lost" {
+  var load = empty_van(min_support: 50)
+  load.lower(plank(1), 0)
+  load.lower(plank(3), 1)
+  load.lower(plank(8, weight: 40), 0)
+  expect load.weights_on() == [10, 30, 0]
+}
+
+test "thirds that meet again lower down add up exactly" {
+  var load = empty_van()
+  load.lower(Box { ..plank(3), max_load: 1 }, 0)
+  for x in 0..3 { load.lower(plank(1, weight: 0), x) }
+  load.lower(plank(3, weight: 1), 0)
+  expect load.weight_on(0) == 1
+  expect load.lower(plank(3, weight: 1), 0) fails :would_crush(10)
+}
+
+test "a box that can carry nothing refuses even a sliver of a unit" {
+  var load = Load.empty(Container { length: longest, width: 1, height: 2 }, 100)
+  load.lower(Box { ..plank(1), max_load: 0 }, 0)
+  load.lower(plank(longest - 1), 1)
+  expect load.lower(plank(longest, weight: 1), 0) fails :would_crush(10)
+  expect load.lower(plank(longest, weight: 0), 0) == 1
+}
+
+test "loads are exact at the largest weights and areas" {
+  var load = Load.empty(Container { length: longest, width: longest, height: 3 }, 100)
+  slab = Box { length: longest, width: longest, height: 1, weight: 0 }
+  load.lower(slab, 0)
+  load.lower(Box { ..slab, max_load: heaviest - 1 }, 0)
+  expect load.lower(Box { ..slab, weight: heaviest }, 0) fails :would_crush(11)
+  load.lower(Box { ..slab, weight: heaviest - 1 }, 0)
+  expect load.weights_on() == [heaviest - 1, heaviest - 1, 0]
 }
