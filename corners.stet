@@ -1,0 +1,140 @@
+// The corners where the next box could go, which are made by the walls and by earlier boxes. This
+// only proposes positions, and Load.add decides.
+
+import ./cargo { Container, Extent }
+import ./load { Contact }
+import ./space { Position, Space }
+
+// Which corners are tried first: those nearest to the back wall, or to the floor.
+pub type Sweep = back_first | floor_first
+
+data Point { x: Position, y: Position, z: Position }
+
+// Something in the way of a box that's both longer and wider than this.
+data Obstacle { length: Int, width: Int }
+
+// A point with nothing above it. A box would extend from it toward higher x, y and z.
+pub type Corner {
+  point: Point,
+  // The free distance along each axis.
+  length: Int,
+  width: Int,
+  height: Int,
+  // The obstacles that lie off those axes. None of them hides another.
+  obstacles: List<Obstacle> = [],
+}
+
+pub fn Corner.space_for(self, extent: Extent) -> Space {
+  Space.at(@point.x, @point.y, @point.z, extent)
+}
+
+pub fn Corner.has_room(self, extent: Extent) -> Bool {
+  extent.length <= @length
+    and extent.width <= @width
+    and extent.height <= @height
+    and not @obstacles.any(it => extent.length > it.length and extent.width > it.width)
+}
+
+// Roughly how many boxes of this extent would fit in a grid that starts here.
+pub fn Corner.capacity(self, extent: Extent) -> i128 {
+  i128(@length / extent.length) * (@width / extent.width) * (@height / extent.height)
+}
+
+// Takes away the room that a box fills, along with all the room under it.
+fn Corner.avoid(edit self, space: Space) {
+  if space.top() <= @point.z or space.x_end() <= @point.x or space.y_end() <= @point.y { return }
+  length = max(space.x - @point.x, 0)
+  width = max(space.y - @point.y, 0)
+  if length >= @length or width >= @width { return }
+  if @obstacles.any(it => it.length <= length and it.width <= width) { return }
+
+  @obstacles.retain(it => it.length < length or it.width < width)
+  if width == 0 { @length = length }
+  if length == 0 { @width = width }
+  if length > 0 and width > 0 { @obstacles.push(Obstacle { length, width }) }
+}
+
+fn Corner.is_covered(self) -> Bool { @length == 0 or @width == 0 }
+
+pub type Corners {
+  container: Container,
+  sweep: Sweep,
+  // These are in the order of the sweep.
+  pub readonly open: List<Corner> = [],
+  // These are in the order of loading.
+  filled: List<Space> = [],
+  steps_by_top: Map<Int, List<Size>> = Map(),
+}
+
+pub fn Corners.new(container: Container, sweep: Sweep) -> Corners {
+  var corners = Corners { container, sweep }
+  corners.offer(Point { x: 0, y: 0, z: 0 })
+  corners
+}
+
+// Finds what a box would rest on, by looking only at the boxes whose tops are at its level.
+pub fn Corners.contacts(self, space: Space) -> List<Contact> {
+  var found = List<Contact>()
+  level = @steps_by_top.get(space.z) else return found
+  for step in level {
+    area = space.area_on(@filled[step])
+    if area > 0 { found.push(Contact { step, area }) }
+  }
+
+  found
+}
+
+// Records a box that has been loaded. It makes a corner on its top, and each corner that it covers
+// moves out to its two far sides.
+pub fn Corners.fill(edit self, space: Space) {
+  @steps_by_top.get_or_insert(space.top(), []).push(@filled.size)
+  @filled.push(space)
+
+  var covered = List<Point>()
+  for edit corner in @open {
+    corner.avoid(space)
+    if corner.is_covered() { covered.push(corner.point) }
+  }
+
+  @open.retain(corner => not corner.is_covered())
+  @offer(Point { x: space.x, y: space.y, z: space.top() })
+  for point in covered {
+    @offer(Point { ..point, x: space.x_end() })
+    @offer(Point { ..point, y: space.y_end() })
+  }
+}
+
+// Opens a corner at the point, unless there is one already or no box could stand there.
+fn Corners.offer(edit self, point: Point) {
+  rank = @sweep.rank(point)
+  at = @open.partition_point(corner => @sweep.rank(corner.point) < rank)
+  if @open.get(at) is some(next) and next.point == point { return }
+
+  var corner = Corner {
+    point,
+    length: @container.length - point.x,
+    width: @container.width - point.y,
+    height: @container.height - point.z,
+  }
+
+  // The latest boxes are the likeliest to cover it.
+  for space in reverse @filled {
+    corner.avoid(space)
+    if corner.is_covered() { return }
+  }
+
+  if corner.height > 0 and @has_footing(corner) { @open.insert(at, corner) }
+}
+
+// Whether the floor or some box's top is within reach of a corner.
+fn Corners.has_footing(self, corner: Corner) -> Bool {
+  reach = Extent { length: corner.length, width: corner.width, height: corner.height }
+  corner.point.z == 0 or not @contacts(corner.space_for(reach)).is_empty()
+}
+
+fn Sweep.rank(self, point: Point) -> (Int, Int, Int) {
+  match self {
+    :back_first => (point.x, point.z, point.y)
+    :floor_first => (point.z, point.x, point.y)
+  }
+}

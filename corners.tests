@@ -1,0 +1,50 @@
+const crate = Container { length: 8, width: 8, height: 8 }
+
+fn Corners.points(self) -> List<(Int, Int, Int)> {
+  @open.map(corner => (corner.point.x, corner.point.y, corner.point.z))
+}
+
+fn after_one_box(sweep: Sweep, extent: Extent) -> Corners {
+  var corners = Corners.new(crate, sweep)
+  corners.fill(Space.at(0, 0, 0, extent))
+  corners
+}
+
+test "a box makes three corners, which come in the order of the sweep" {
+  extent = Extent { length: 2, width: 3, height: 4 }
+  expect after_one_box(:back_first, extent).points() == [(0, 3, 0), (0, 0, 4), (2, 0, 0)]
+  expect after_one_box(:floor_first, extent).points() == [(0, 3, 0), (2, 0, 0), (0, 0, 4)]
+}
+
+test "a box that fills the container leaves no corners" {
+  expect after_one_box(:back_first, Extent { length: 8, width: 8, height: 8 }).open.is_empty()
+}
+
+test "an overhang moves the corner under it out into the open" {
+  var corners = after_one_box(:back_first, Extent { length: 3, width: 8, height: 1 })
+  corners.fill(Space { x: 0, y: 0, z: 1, length: 4, width: 8, height: 1 })
+  expect corners.points() == [(0, 0, 2), (4, 0, 0)]
+}
+
+type Side = Int where 1 <= it <= 5
+data Move { pick: u8, length: Side, width: Side, height: Side }
+
+test "a corner has room exactly when nothing is in or over that space" (
+  moves: List<Move>,
+  sweep: Sweep,
+) {
+  var corners = Corners.new(crate, sweep)
+  for move in moves {
+    extent = Extent { length: move.length, width: move.width, height: move.height }
+    for corner in corners.open {
+      space = corner.space_for(extent)
+      is_blocked = corners.filled.any(other => other.shares_column(space) and other.top() > space.z)
+      expect corner.has_room(extent) == (space.is_inside(crate) and not is_blocked)
+    }
+
+    roomy = corners.open.filter(corner => corner.has_room(extent))
+    if roomy.size > 0 {
+      corners.fill(roomy[Int(move.pick) % roomy.size].space_for(extent))
+    }
+  }
+}
