@@ -8,6 +8,7 @@ import ./space { Area, Position, Space }
 
 // Why a box wasn't placed. A box's id is its position in the list that the caller gave.
 pub type Reason =
+  | no_container
   // It's too large for the empty container, in every orientation that it allows.
   | too_large
   // It would take the container over its max_weight.
@@ -19,6 +20,21 @@ pub type Reason =
   | would_block(Size)
   // It would put the box with this id over its max_load.
   | would_crush(Size)
+
+// Of two reasons, the one from the attempt that passed more checks, or else the first.
+internal fn closer(first: Reason, second: Reason) -> Reason {
+  if checks_passed(second) > checks_passed(first) { second } else { first }
+}
+
+table checks_passed(reason: Reason) -> Int {
+  :no_container   => 0
+  :too_large      => 1
+  :too_heavy      => 2
+  :no_room        => 3
+  :unsupported    => 4
+  :would_block(_) => 5
+  :would_crush(_) => 6
+}
 
 // Where a box touches one below it. The step is that box's position in the loading order.
 pub data Contact { step: Size, area: Area }
@@ -33,6 +49,8 @@ pub data Placement {
 }
 
 pub type Load {
+  // The container's position in the list that the caller gave.
+  pub readonly container_id: Size,
   pub readonly container: Container,
   pub readonly min_support: Percent,
   // These are in the order for loading.
@@ -42,8 +60,8 @@ pub type Load {
   carried: List<Int>,
 }
 
-internal fn Load.empty(container: Container, min_support: Percent) -> Load {
-  Load { container, min_support, placements: [], weight: 0, carried: [] }
+internal fn Load.empty(container_id: Size, container: Container, min_support: Percent) -> Load {
+  Load { container_id, container, min_support, placements: [], weight: 0, carried: [] }
 }
 
 // Lowers a box from above until it meets the floor or another box, and leaves it there if the rules

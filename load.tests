@@ -1,7 +1,7 @@
 import ./cargo { Length, heaviest, longest }
 
 fn empty_van(min_support: Percent = 75) -> Load {
-  Load.empty(Container { length: 20, width: 1, height: 4, max_weight: 100 }, min_support)
+  Load.empty(0, Container { length: 20, width: 1, height: 4, max_weight: 100 }, min_support)
 }
 
 // These tests are flat: every box is one unit wide and one high, and its id is 10 plus its step.
@@ -55,7 +55,7 @@ test "the container takes its weight limit and no more, and a refusal changes no
 }
 
 test "support is exact at the largest sizes" {
-  var load = Load.empty(Container { length: longest, width: longest, height: 2 }, 100)
+  var load = Load.empty(0, Container { length: longest, width: longest, height: 2 }, 100)
   slab = Box { length: longest, width: longest, height: 1, weight: 1 }
   load.lower(Box { ..slab, length: longest - 1 }, 0)
   expect load.lower(slab, 0) fails :unsupported
@@ -92,7 +92,7 @@ test "thirds that meet again lower down add up exactly" {
 }
 
 test "a box that can carry nothing refuses even a sliver of a unit" {
-  var load = Load.empty(Container { length: longest, width: 1, height: 2 }, 100)
+  var load = Load.empty(0, Container { length: longest, width: 1, height: 2 }, 100)
   load.lower(Box { ..plank(1), max_load: 0 }, 0)
   load.lower(plank(longest - 1), 1)
   expect load.lower(plank(longest, weight: 1), 0) fails :would_crush(10)
@@ -100,7 +100,7 @@ test "a box that can carry nothing refuses even a sliver of a unit" {
 }
 
 test "loads are exact at the largest weights and areas" {
-  var load = Load.empty(Container { length: longest, width: longest, height: 3 }, 100)
+  var load = Load.empty(0, Container { length: longest, width: longest, height: 3 }, 100)
   slab = Box { length: longest, width: longest, height: 1, weight: 0 }
   load.lower(slab, 0)
   load.lower(Box { ..slab, max_load: heaviest - 1 }, 0)

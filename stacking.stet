@@ -4,6 +4,13 @@
 pub module
 
 import ./cargo
+import ./filling
+import ./load as loads
+import ./space
+
+pub type Area = space.Area
+
+pub type Position = space.Position
 
 pub type Length = cargo.Length
 pub type Weight = cargo.Weight
@@ -12,6 +19,40 @@ pub type Orientation = cargo.Orientation
 pub type Orientations = cargo.Orientations
 pub type Box = cargo.Box
 pub type Container = cargo.Container
+pub type Space = space.Space
+pub type Contact = loads.Contact
+pub type Placement = loads.Placement
+pub type Load = loads.Load
+pub type Reason = loads.Reason
+pub type Leftover = filling.Leftover
 
 pub const this_side_up: Orientations = cargo.this_side_up
 pub const any_side_up: Orientations = cargo.any_side_up
+
+pub data Plan {
+  // There's one for each container that was used, in the order that they were given.
+  loads: List<Load>,
+  // These are in the order that the boxes were given.
+  leftovers: List<Leftover>,
+}
+
+// Fills each container in turn with the boxes that are still waiting. A box that isn't on the floor
+// gets at least min_support percent of its base supported. The plan names each box and container by
+// its position in these lists.
+pub fn pack(boxes: [Box], containers: [Container], min_support: Percent = 75) -> Plan {
+  var used = List<Load>()
+  var waiting: List<Size> = List.filled_by(boxes.size, id => id)
+  var reasons = List.filled(boxes.size, Reason.no_container)
+  for container_id, container in containers {
+    filled = filling.fill(Load.empty(container_id, container, min_support), boxes, waiting)
+    for leftover in filled.leftovers {
+      reasons[leftover.id] = loads.closer(reasons[leftover.id], leftover.reason)
+    }
+
+    waiting = filled.leftovers.map(leftover => leftover.id)
+    if not filled.load.placements.is_empty() { used.push(filled.load) }
+  }
+
+  waiting.sort()
+  Plan { loads: used, leftovers: waiting.map(id => Leftover { id, reason: reasons[id] }) }
+}

@@ -1,0 +1,74 @@
+// The search that fills one container.
+
+import ./cargo { Box, Orientation }
+import ./corners { Corner, Corners }
+import ./load { Load, Reason, closer }
+import ./space { Space }
+
+pub data Leftover { id: Size, reason: Reason }
+
+pub data Filling { load: Load, leftovers: List<Leftover> }
+
+// Puts as many of the waiting boxes as it can into an empty load.
+pub fn fill(take load: Load, boxes: [Box], waiting: [Size]) -> Filling {
+  var corners = Corners.new(load.container, :back_first)
+
+  // Boxes for later stops go in first, so that the others may sit on them.
+  var queue = waiting.sorted_by(id => (-i128(boxes[id].stop), -boxes[id].volume(), id))
+
+  // A box that was refused may find support on one that came after it. So go round until nothing
+  // more fits, which also makes each reason true of the finished load.
+  loop {
+    leftovers = offer_each(edit load, edit corners, boxes, queue)
+    if leftovers.size == queue.size { return Filling { load, leftovers } }
+    queue = leftovers.map(leftover => leftover.id)
+  }
+}
+
+fn offer_each(
+  edit load: Load,
+  edit corners: Corners,
+  boxes: [Box],
+  queue: [Size],
+) -> List<Leftover> {
+  var leftovers = List<Leftover>()
+  for id in queue {
+    _ = place(edit load, edit corners, id, boxes[id]) catch reason {
+      leftovers.push(Leftover { id, reason })
+    }
+  }
+
+  leftovers
+}
+
+fn place(edit load: Load, edit corners: Corners, id: Size, box: Box) fails Reason {
+  (orientation, space) = find_spot(load, corners, box)
+  corners.fill(load.add(id, box, orientation, space.x, space.y))
+}
+
+// Finds the first corner that can take the box, and the orientation that suits that corner best.
+fn find_spot(load: Load, corners: Corners, box: Box) -> (Orientation, Space) fails Reason {
+  if not box.fits_inside(load.container) { fail :too_large }
+  if not load.can_take_weight(box) { fail :too_heavy }
+
+  var reason = Reason.no_room
+  for corner in corners.open {
+    var best: (Orientation, Space)? = none, best_capacity: i128 = 0
+    for orientation in box.orientations {
+      extent = box.extent(orientation)
+      if not corner.has_room(extent) or corner.capacity(extent) <= best_capacity { continue }
+      space = corner.space_for(extent)
+      _ = load.check_footing(box, space, corners.contacts(space)) catch refusal {
+        reason = closer(reason, refusal)
+        continue
+      }
+
+      best = (orientation, space)
+      best_capacity = corner.capacity(extent)
+    }
+
+    if best is some(spot) { return spot }
+  }
+
+  fail reason
+}

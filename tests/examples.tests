@@ -1,0 +1,74 @@
+import stacking { Box, Container, Leftover, Plan, any_side_up, pack }
+
+const cube = Box { length: 2, width: 2, height: 2, weight: 10 }
+
+// There's only room in this for one cube on top of another.
+const shaft = Container { length: 2, width: 2, height: 4 }
+
+fn ids(plan: Plan) -> List<List<Int>> {
+  plan.loads.map(load => load.placements.map(placed => Int(placed.id)))
+}
+
+test "no boxes need no containers, and no containers take no boxes" {
+  expect pack([], [shaft]) == Plan { loads: [], leftovers: [] }
+  expect pack([cube], []).leftovers == [Leftover { id: 0, reason: :no_container }]
+}
+
+test "equal cubes fill a container exactly, and the next one has no room" {
+  plan = pack(List.filled(61, cube), [Container { length: 10, width: 8, height: 6 }])
+  expect plan.loads[0].placements.size == 60 and plan.loads[0].weight == 600
+  expect plan.leftovers == [Leftover { id: 60, reason: :no_room }]
+}
+
+test "containers are used in order, and one that gets nothing isn't listed" {
+  plan = pack([cube, cube, cube], [Container { ..shaft, width: 1 }, shaft, shaft, shaft])
+  expect ids(plan) == [[0, 1], [2]]
+  expect plan.loads.map(load => load.container_id) == [1, 2]
+}
+
+test "a box is only laid down if it allows that" {
+  rod = Box { length: 4, width: 1, height: 1, weight: 1 }
+  expect pack([rod], [shaft]).leftovers == [Leftover { id: 0, reason: :too_large }]
+  plan = pack([Box { ..rod, orientations: any_side_up }], [shaft])
+  expect plan.loads[0].placements[0].orientation == :on_end
+}
+
+test "a container's weight limit is a reason" {
+  plan = pack([cube, cube], [Container { ..shaft, max_weight: 19 }])
+  expect plan.leftovers == [Leftover { id: 1, reason: :too_heavy }]
+}
+
+test "the box that would be crushed is named" {
+  fragile = Box { ..cube, max_load: 9 }
+  expect pack([fragile, fragile], [shaft]).leftovers
+    == [Leftover { id: 1, reason: :would_crush(0) }]
+}
+
+test "the box for the later stop goes underneath, whatever the stops' numbers" {
+  first = Box { ..cube, stop: Int.min_value() }
+  last = Box { ..cube, stop: Int.max_value() }
+  expect ids(pack([first, last], [shaft])) == [[1, 0]]
+}
+
+test "the caller chooses how much support is enough" {
+  post = Box { length: 1, width: 2, height: 2, weight: 1, stop: 2 }
+  lid = Box { length: 2, width: 2, height: 1, weight: 1, max_load: 0 }
+  expect pack([post, lid], [shaft], min_support: 50).leftovers.is_empty()
+  expect pack([post, lid], [shaft], min_support: 51).leftovers
+    == [Leftover { id: 1, reason: :unsupported }]
+}
+
+test "a refused box is tried again, and doesn't sit on one that leaves earlier" {
+  post = Box { length: 1, width: 2, height: 3, weight: 1, stop: 3 }
+  lid = Box { length: 2, width: 2, height: 1, weight: 1, max_load: 0, stop: 2 }
+  early_post = Box { ..post, stop: 1 }
+  expect pack([post, lid, early_post], [shaft]).leftovers
+    == [Leftover { id: 1, reason: :would_block(2) }]
+}
+
+test "the reason comes from the container where the box came closest" {
+  fragile = Box { ..cube, max_load: 0 }
+  tiny = Container { length: 1, width: 1, height: 1 }
+  expect pack([fragile, fragile], [tiny, shaft, tiny]).leftovers
+    == [Leftover { id: 1, reason: :would_crush(0) }]
+}
