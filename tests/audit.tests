@@ -1,0 +1,198 @@
+// Checks whole plans against the spec's words. It works one unit cell at a time, and shares no
+// geometry or arithmetic with the package.
+
+import random
+import stacking { Box, Container, Load, Orientation, Percent, Placement, Plan, any_side_up, pack }
+
+fn audit(boxes: [Box], containers: [Container], min_support: Percent) -> ignorable Plan {
+  plan = pack(boxes, containers, min_support)
+  var ids = plan.leftovers.map(leftover => Int(leftover.id))
+  for index, load in plan.loads {
+    expect index == 0 or plan.loads[index - 1].container_id < load.container_id
+    expect load.placements.size > 0
+    for placed in load.placements {
+      ids.push(placed.id)
+      expect placed.box == boxes[placed.id]
+      audit_orientation(placed)
+    }
+
+    audit_load(load, containers[load.container_id], min_support)
+  }
+
+  expect ids.sorted() == List.filled_by(boxes.size, id => id)
+  expect plan.leftovers.map(leftover => leftover.id).is_sorted()
+  audit_reasons(plan, boxes, containers)
+  plan
+}
+
+fn audit_orientation(placed: Placement) {
+  box = placed.box
+  space = placed.space
+  expect box.orientations.has(placed.orientation)
+  expect (space.length, space.width, space.height) == sides(box, placed.orientation)
+}
+
+fn sides(box: Box, orientation: Orientation) -> (Int, Int, Int) {
+  (along, across, up) = match orientation {
+    :upright | :upright_turned => (box.length, box.width, box.height)
+    :on_side | :on_side_turned => (box.length, box.height, box.width)
+    :on_end | :on_end_turned => (box.height, box.width, box.length)
+  }
+
+  if orientation.name.ends_with("_turned") { (across, along, up) } else { (along, across, up) }
+}
+
+fn audit_load(load: Load, container: Container, min_support: Percent) {
+  // Each box has a list of the boxes that it touches from above, with an entry for each cell.
+  var owners = Map<(Int, Int, Int), Int>(), supporters = List<List<Int>>()
+  for step, placed in load.placements {
+    space = placed.space
+    expect space.x + space.length <= container.length and space.y + space.width <= container.width
+    expect space.z + space.height <= container.height
+
+    var touched = List<Int>()
+    for x in space.x..space.x + space.length {
+      for y in space.y..space.y + space.width {
+        // Nothing that was loaded earlier is in this box or anywhere above it.
+        for z in space.z..container.height { expect not owners.has((x, y, z)) }
+        for z in space.z..space.z + space.height { owners[(x, y, z)] = step }
+        if owners.get((x, y, space.z - 1)) is some(below) { touched.push(below) }
+      }
+    }
+
+    expect space.z == 0 or touched.size * 100 >= space.length * space.width * min_support
+    expect touched.all(below => load.placements[below].box.stop >= placed.box.stop)
+    expect placed.rests_on.sum(contact => contact.area) == touched.size
+    expect placed.rests_on.all(contact => touched.count(it => it == contact.step) == contact.area)
+    supporters.push(touched)
+  }
+
+  audit_weights(load, supporters)
+  expect load.weight == load.placements.sum(placed => placed.box.weight)
+  expect load.weight <= container.max_weight
+}
+
+// Each cell of contact takes an equal part of the weight. The margins are for the floats' own
+// rounding here, and for weight_on's rounding to a whole unit.
+fn audit_weights(load: Load, supporters: [List<Int>]) {
+  var carried = List.filled(supporters.size, 0.0)
+  for step, placed in reverse load.placements {
+    expect carried[step] <= F64(placed.box.max_load) + 1e-9
+    expect (carried[step] - F64(load.weight_on(step))).abs() < 0.501
+    total = carried[step] + F64(placed.box.weight)
+    for below in supporters[step] { carried[below] += total / F64(supporters[step].size) }
+  }
+}
+
+fn audit_reasons(plan: Plan, boxes: [Box], containers: [Container]) {
+  for leftover in plan.leftovers {
+    box = boxes[leftover.id]
+    var is_small_enough = false, is_light_enough = false, others = List<Int>()
+    for id, container in containers {
+      if not fits(box, container) { continue }
+      is_small_enough = true
+      load = plan.loads.first_where(it => it.container_id == id)
+      if (load?.weight else 0) + box.weight > container.max_weight { continue }
+      is_light_enough = true
+
+      // An empty container would have taken it.
+      used = load else panic("box {leftover.id} was left out of an empty container")
+      for placed in used.placements { others.push(placed.id) }
+    }
+
+    expect match leftover.reason {
+      :no_container => containers.is_empty()
+      :too_large => not containers.is_empty() and not is_small_enough
+      :too_heavy => is_small_enough and not is_light_enough
+      :no_room | :unsupported => is_light_enough
+      :would_block(other) => others.has(other) and boxes[other].stop < box.stop
+      :would_crush(other) => others.has(other) and box.weight > 0
+    }
+  }
+}
+
+fn fits(box: Box, container: Container) -> Bool {
+  box.orientations.any(orientation => {
+    (length, width, height) = sides(box, orientation)
+    length <= container.length and width <= container.width and height <= container.height
+  })
+}
+
+type Side = Int where 1 <= it <= 6
+type Small = Int where 0 <= it <= 12
+
+data Lot {
+  count: Side,
+  sides: (Side, Side, Side),
+  weight: Small,
+  max_load: u8,
+  stop: Side,
+  orientations: (Orientation, List<Orientation>),
+}
+
+fn Lot.boxes(self) -> List<Box> {
+  List.filled(@count, Box {
+    length: @sides.0,
+    width: @sides.1,
+    height: @sides.2,
+    weight: @weight,
+    max_load: @max_load,
+    orientations: [@orientations.0] + @orientations.1,
+    stop: @stop,
+  })
+}
+
+test "small plans keep every rule" (
+  lots: List<Lot>,
+  bins: List<(Side, Side, Side, u8)>,
+  min_support: Percent,
+) {
+  containers = bins.map(((length, width, height, max_weight)) => Container {
+    length,
+    width,
+    height,
+    max_weight,
+  })
+
+  audit(lots.flat_map(lot => lot.boxes()), containers, min_support)
+}
+
+// Generated inputs are mostly small, so these have enough boxes to make tall, interlocking stacks.
+fn crowd(seed: Int) -> List<Box> {
+  var rng = random.new(seed), boxes = List<Box>()
+  while boxes.size < 120 {
+    box = Box {
+      length: 1 + rng.below(5),
+      width: 1 + rng.below(5),
+      height: 1 + rng.below(2),
+      weight: rng.below(20),
+      max_load: rng.below(120),
+      orientations: any_side_up[..1 + rng.below(6)],
+      stop: rng.below(3),
+    }
+
+    boxes.grow_by(1 + rng.below(4), box)
+  }
+
+  boxes
+}
+
+const crate = Container { length: 9, width: 7, height: 10 }
+
+test "crowded plans keep every rule" (seed: u32, min_support: Percent) {
+  audit(crowd(seed), [Container { ..crate, max_weight: 150 }, crate], min_support)
+}
+
+test "crowded plans are tall, and meet each rule about stacking" {
+  var reasons = Set<Text>(), bridges = 0
+  for seed in 0..20 {
+    plan = audit(crowd(seed), [crate], 75)
+    bridges += plan.loads[0].placements.count(
+      placed => placed.rests_on.size > 1 and placed.space.z > 3
+    )
+    for leftover in plan.leftovers { reasons.add("{leftover.reason}".cut('(').0) }
+  }
+
+  expect bridges > 20
+  expect reasons.keys().sorted() == ["no_room", "unsupported", "would_block", "would_crush"]
+}
