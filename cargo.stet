@@ -58,6 +58,8 @@ internal fn Box.extent(self, orientation: Orientation) -> Extent {
 
 pub fn Box.volume(self) -> i128 { i128(@length) * @width * @height }
 
+internal fn Box.thinnest_side(self) -> Length { min(@length, min(@width, @height)) }
+
 // Whether the box is small enough for the empty container, in some orientation that it allows.
 internal fn Box.fits_inside(self, container: Container) -> Bool {
   @orientations.any(orientation => {

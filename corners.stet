@@ -1,7 +1,7 @@
 // The corners where the next box could go, which are made by the walls and by earlier boxes. This
 // only proposes positions, and Load.add decides.
 
-import ./cargo { Container, Extent }
+import ./cargo { Container, Extent, Length }
 import ./load { Contact }
 import ./space { Position, Space }
 
@@ -35,6 +35,8 @@ pub fn Corner.has_room(self, extent: Extent) -> Bool {
     and not @obstacles.any(it => extent.length > it.length and extent.width > it.width)
 }
 
+pub fn Corner.narrowest_way(self) -> Int { min(@length, min(@width, @height)) }
+
 // Roughly how many boxes of this extent would fit in a grid that starts here.
 pub fn Corner.capacity(self, extent: Extent) -> i128 {
   i128(@length / extent.length) * (@width / extent.width) * (@height / extent.height)
@@ -59,6 +61,8 @@ fn Corner.is_covered(self) -> Bool { @length == 0 or @width == 0 }
 pub type Corners {
   container: Container,
   sweep: Sweep,
+  // The shortest side of any box. A corner with less room than this is closed.
+  thinnest: Length,
   // These are in the order of the sweep.
   pub readonly open: List<Corner> = [],
   // These are in the order of loading.
@@ -66,8 +70,8 @@ pub type Corners {
   steps_by_top: Map<Int, List<Size>> = Map(),
 }
 
-pub fn Corners.new(container: Container, sweep: Sweep) -> Corners {
-  var corners = Corners { container, sweep }
+pub fn Corners.new(container: Container, sweep: Sweep, thinnest: Length) -> Corners {
+  var corners = Corners { container, sweep, thinnest }
   corners.offer(Point { x: 0, y: 0, z: 0 })
   corners
 }
@@ -96,7 +100,7 @@ pub fn Corners.fill(edit self, space: Space) {
     if corner.is_covered() { covered.push(corner.point) }
   }
 
-  @open.retain(corner => not corner.is_covered())
+  @open.retain(corner => corner.narrowest_way() >= @thinnest)
   @offer(Point { x: space.x, y: space.y, z: space.top() })
   for point in covered {
     @offer(Point { ..point, x: space.x_end() })
@@ -117,13 +121,13 @@ fn Corners.offer(edit self, point: Point) {
     height: @container.height - point.z,
   }
 
-  // The latest boxes are the likeliest to cover it.
+  // The latest boxes are the likeliest to be in the way.
   for space in reverse @filled {
+    if corner.narrowest_way() < @thinnest { return }
     corner.avoid(space)
-    if corner.is_covered() { return }
   }
 
-  if corner.height > 0 and @has_footing(corner) { @open.insert(at, corner) }
+  if corner.narrowest_way() >= @thinnest and @has_footing(corner) { @open.insert(at, corner) }
 }
 
 // Whether the floor or some box's top is within reach of a corner.

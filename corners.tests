@@ -5,7 +5,7 @@ fn Corners.points(self) -> List<(Int, Int, Int)> {
 }
 
 fn after_one_box(sweep: Sweep, extent: Extent) -> Corners {
-  var corners = Corners.new(crate, sweep)
+  var corners = Corners.new(crate, sweep, 1)
   corners.fill(Space.at(0, 0, 0, extent))
   corners
 }
@@ -33,7 +33,7 @@ test "a corner has room exactly when nothing is in or over that space" (
   moves: List<Move>,
   sweep: Sweep,
 ) {
-  var corners = Corners.new(crate, sweep)
+  var corners = Corners.new(crate, sweep, 1)
   for move in moves {
     extent = Extent { length: move.length, width: move.width, height: move.height }
     for corner in corners.open {
@@ -47,4 +47,10 @@ test "a corner has room exactly when nothing is in or over that space" (
       corners.fill(roomy[Int(move.pick) % roomy.size].space_for(extent))
     }
   }
+}
+
+test "a gap that's too thin for any box isn't a corner" {
+  var corners = Corners.new(crate, :back_first, 2)
+  corners.fill(Space { x: 0, y: 0, z: 0, length: 6, width: 7, height: 7 })
+  expect corners.points() == [(6, 0, 0)]
 }

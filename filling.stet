@@ -11,7 +11,9 @@ pub data Filling { load: Load, leftovers: List<Leftover> }
 
 // Puts as many of the waiting boxes as it can into an empty load.
 pub fn fill(take load: Load, boxes: [Box], waiting: [Size]) -> Filling {
-  var corners = Corners.new(load.container, :back_first)
+  thinnest = waiting.map(id => boxes[id].thinnest_side()).min()
+    else return Filling { load, leftovers: [] }
+  var corners = Corners.new(load.container, :back_first, thinnest)
 
   // Boxes for later stops go in first, so that the others may sit on them.
   var queue = waiting.sorted_by(id => (-i128(boxes[id].stop), -boxes[id].volume(), id))
@@ -32,7 +34,15 @@ fn offer_each(
   queue: [Size],
 ) -> List<Leftover> {
   var leftovers = List<Leftover>()
-  for id in queue {
+  for index, id in queue {
+    // Nothing has changed since an identical box was refused, so this one would be too.
+    if leftovers.last() is some(last)
+        and last.id == queue[index - 1]
+        and boxes[last.id] == boxes[id] {
+      leftovers.push(Leftover { id, reason: last.reason })
+      continue
+    }
+
     _ = place(edit load, edit corners, id, boxes[id]) catch reason {
       leftovers.push(Leftover { id, reason })
     }
@@ -51,12 +61,15 @@ fn find_spot(load: Load, corners: Corners, box: Box) -> (Orientation, Space) fai
   if not box.fits_inside(load.container) { fail :too_large }
   if not load.can_take_weight(box) { fail :too_heavy }
 
+  thinnest = box.thinnest_side()
   var reason = Reason.no_room
   for corner in corners.open {
+    if corner.narrowest_way() < thinnest { continue }
     var best: (Orientation, Space)? = none, best_capacity: i128 = 0
     for orientation in box.orientations {
       extent = box.extent(orientation)
-      if not corner.has_room(extent) or corner.capacity(extent) <= best_capacity { continue }
+      if not corner.has_room(extent) { continue }
+      if best is not none and corner.capacity(extent) <= best_capacity { continue }
       space = corner.space_for(extent)
       _ = load.check_footing(box, space, corners.contacts(space)) catch refusal {
         reason = closer(reason, refusal)

@@ -72,3 +72,9 @@ test "the reason comes from the container where the box came closest" {
   expect pack([fragile, fragile], [tiny, shaft, tiny]).leftovers
     == [Leftover { id: 1, reason: :would_crush(0) }]
 }
+
+test "a box that's refused doesn't rule out a lighter one of the same size" {
+  base = Box { ..cube, max_load: 9, stop: 2 }
+  plan = pack([base, cube, cube, Box { ..cube, weight: 9 }], [shaft])
+  expect ids(plan) == [[0, 3]]
+}
