@@ -1,7 +1,7 @@
 // The search that fills one container.
 
 import ./cargo { Box, Orientation }
-import ./corners { Corner, Corners }
+import ./corners { Corners, Sweep }
 import ./load { Load, Reason, closer }
 import ./space { Space }
 
@@ -9,14 +9,38 @@ pub data Leftover { id: Size, reason: Reason }
 
 pub data Filling { load: Load, leftovers: List<Leftover> }
 
-// Puts as many of the waiting boxes as it can into an empty load.
-pub fn fill(take load: Load, boxes: [Box], waiting: [Size]) -> Filling {
+// Which boxes are offered first.
+pub type Priority = largest | sturdiest
+
+// No one greedy order suits all cargo. Offering the boxes for later stops first keeps each stop's
+// boxes together, so the strategies that do that come first, and win ties.
+pub table Strategy | by_stop: Bool | priority: Priority | sweep: Sweep {
+  walls_by_stop    | true          | :largest           | :back_first
+  layers_by_stop   | true          | :sturdiest         | :floor_first
+  mixed_walls      | false         | :sturdiest         | :back_first
+  mixed_layers     | false         | :largest           | :floor_first
+}
+
+// Boxes with lower ranks are offered first.
+pub fn Strategy.rank(self, box: Box) -> (i128, Int, i128) {
+  stop = if @by_stop { i128(box.stop) } else { 0 }
+
+  // If boxes can make a single tower at all, they can with the highest of these at the bottom.
+  strength = match @priority {
+    :largest => 0
+    :sturdiest => box.max_load + box.weight
+  }
+
+  (-stop, -strength, -box.volume())
+}
+
+// Puts as many of the waiting boxes as it can into an empty load, offering them in order.
+pub fn fill(take load: Load, sweep: Sweep, boxes: [Box], waiting: [Size]) -> Filling {
   thinnest = waiting.map(id => boxes[id].thinnest_side()).min()
     else return Filling { load, leftovers: [] }
-  var corners = Corners.new(load.container, :back_first, thinnest)
 
-  // Boxes for later stops go in first, so that the others may sit on them.
-  var queue = waiting.sorted_by(id => (-i128(boxes[id].stop), -boxes[id].volume(), id))
+  var corners = Corners.new(load.container, sweep, thinnest)
+  var queue = copy waiting
 
   // A box that was refused may find support on one that came after it. So go round until nothing
   // more fits, which also makes each reason true of the finished load.

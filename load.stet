@@ -91,6 +91,13 @@ internal fn Load.add(
   space
 }
 
+// The volume of all the boxes.
+pub fn Load.volume(self) -> i128 {
+  var total: i128 = 0
+  for placed in @placements { total += placed.box.volume() }
+  total
+}
+
 internal fn Load.can_take_weight(self, box: Box) -> Bool {
   @weight + box.weight <= @container.max_weight
 }

@@ -4,7 +4,7 @@
 pub module
 
 import ./cargo
-import ./filling
+import ./filling { Strategy }
 import ./load as loads
 import ./space
 
@@ -40,11 +40,36 @@ pub data Plan {
 // gets at least min_support percent of its base supported. The plan names each box and container by
 // its position in these lists.
 pub fn pack(boxes: [Box], containers: [Container], min_support: Percent = 75) -> Plan {
+  var best = pack_by(Strategy.all[0], boxes, containers, min_support)
+  for strategy in Strategy.all[1..] {
+    if best.leftovers.is_empty() and best.loads.size <= 1 { break }
+    other = pack_by(strategy, boxes, containers, min_support)
+    if other.merit() > best.merit() { best = other }
+  }
+
+  best
+}
+
+// A plan is better if it places more volume, or the same volume in fewer containers.
+fn Plan.merit(self) -> (i128, Int) {
+  var volume: i128 = 0
+  for load in @loads { volume += load.volume() }
+  (volume, -@loads.size)
+}
+
+fn pack_by(
+  strategy: Strategy,
+  boxes: [Box],
+  containers: [Container],
+  min_support: Percent,
+) -> Plan {
   var used = List<Load>()
   var waiting: List<Size> = List.filled_by(boxes.size, id => id)
+  waiting.sort_by(id => strategy.rank(boxes[id]))
   var reasons = List.filled(boxes.size, Reason.no_container)
   for container_id, container in containers {
-    filled = filling.fill(Load.empty(container_id, container, min_support), boxes, waiting)
+    empty = Load.empty(container_id, container, min_support)
+    filled = filling.fill(empty, strategy.sweep, boxes, waiting)
     for leftover in filled.leftovers {
       reasons[leftover.id] = loads.closer(reasons[leftover.id], leftover.reason)
     }

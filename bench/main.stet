@@ -56,9 +56,7 @@ fn measure(cargo: Cargo) {
     plan = pack(cargo.boxes(seed), List.filled(cargo.containers, twenty_foot))
     for load in plan.loads {
       placed += load.placements.size
-      for placement in load.placements {
-        filled += F64(placement.box.volume()) / F64(plan.loads.size)
-      }
+      filled += F64(load.volume()) / F64(plan.loads.size)
     }
   }
 

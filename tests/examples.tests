@@ -78,3 +78,26 @@ test "a box that's refused doesn't rule out a lighter one of the same size" {
   plan = pack([base, cube, cube, Box { ..cube, weight: 9 }], [shaft])
   expect ids(plan) == [[0, 3]]
 }
+
+test "a small, sturdy box goes under a large, fragile one" {
+  eggs = Box { length: 2, width: 2, height: 3, weight: 1, max_load: 0 }
+  tiles = Box { length: 2, width: 2, height: 1, weight: 50 }
+  expect ids(pack([eggs, tiles], [shaft])) == [[1, 0]]
+}
+
+test "later stops go at the back, unless mixing them fits more" {
+  tunnel = Container { length: 6, width: 2, height: 2 }
+  boxes = [2, 1, 3].map(stop => Box { ..cube, stop })
+  expect pack(boxes, [tunnel]).loads[0].placements.map(it => (it.box.stop, Int(it.space.x)))
+    == [(3, 0), (2, 2), (1, 4)]
+
+  pebble = Box { length: 1, width: 1, height: 1, weight: 1, stop: 2 }
+  plan = pack([pebble, Box { ..cube, height: 4 }], [shaft])
+  expect ids(plan) == [[1]]
+}
+
+test "of two plans that place everything, the one with fewer containers wins" {
+  eggs = Box { length: 2, width: 2, height: 3, weight: 1, max_load: 0 }
+  tiles = Box { length: 2, width: 2, height: 1, weight: 50 }
+  expect ids(pack([eggs, tiles], [shaft, shaft])) == [[1, 0]]
+}
