@@ -2,7 +2,7 @@
 // only proposes positions, and Load.add decides.
 
 import ./cargo { Container, Extent, Length }
-import ./load { Contact }
+import ./load { Contact, contact_area }
 import ./space { Position, Space }
 
 // Which corners are tried first: those nearest to the back wall, or to the floor.
@@ -22,6 +22,8 @@ pub type Corner {
   height: Int,
   // The obstacles that lie off those axes. None of them hides another.
   obstacles: List<Obstacle> = [],
+  // No box here can have more of its base supported than this.
+  pub readonly footing: Int = 0,
 }
 
 pub fn Corner.space_for(self, extent: Extent) -> Space {
@@ -54,6 +56,11 @@ fn Corner.avoid(edit self, space: Space) {
   if width == 0 { @length = length }
   if length == 0 { @width = width }
   if length > 0 and width > 0 { @obstacles.push(Obstacle { length, width }) }
+}
+
+// The space that its free distances span, obstacles included.
+fn Corner.reach(self) -> Space {
+  @space_for(Extent { length: @length, width: @width, height: @height })
 }
 
 fn Corner.is_covered(self) -> Bool { @length == 0 or @width == 0 }
@@ -97,7 +104,11 @@ pub fn Corners.fill(edit self, space: Space) {
   var covered = List<Point>()
   for edit corner in @open {
     corner.avoid(space)
-    if corner.is_covered() { covered.push(corner.point) }
+    if corner.is_covered() {
+      covered.push(corner.point)
+    } else if corner.point.z == space.top() {
+      corner.footing += corner.reach().area_on(space)
+    }
   }
 
   @open.retain(corner => corner.narrowest_way() >= @thinnest)
@@ -127,13 +138,10 @@ fn Corners.offer(edit self, point: Point) {
     corner.avoid(space)
   }
 
-  if corner.narrowest_way() >= @thinnest and @has_footing(corner) { @open.insert(at, corner) }
-}
-
-// Whether the floor or some box's top is within reach of a corner.
-fn Corners.has_footing(self, corner: Corner) -> Bool {
-  reach = Extent { length: corner.length, width: corner.width, height: corner.height }
-  corner.point.z == 0 or not @contacts(corner.space_for(reach)).is_empty()
+  if corner.narrowest_way() < @thinnest { return }
+  reach = corner.reach()
+  corner.footing = if point.z == 0 { reach.base_area() } else { contact_area(@contacts(reach)) }
+  if corner.footing > 0 { @open.insert(at, corner) }
 }
 
 fn Sweep.rank(self, point: Point) -> (Int, Int, Int) {

@@ -29,7 +29,7 @@ test "an overhang moves the corner under it out into the open" {
 type Side = Int where 1 <= it <= 5
 data Move { pick: u8, length: Side, width: Side, height: Side }
 
-test "a corner has room exactly when nothing is in or over that space" (
+test "a corner's room and support agree with a look at every box" (
   moves: List<Move>,
   sweep: Sweep,
 ) {
@@ -40,6 +40,10 @@ test "a corner has room exactly when nothing is in or over that space" (
       space = corner.space_for(extent)
       is_blocked = corners.filled.any(other => other.shares_column(space) and other.top() > space.z)
       expect corner.has_room(extent) == (space.is_inside(crate) and not is_blocked)
+
+      support = corners.filled.sum(other => space.area_on(other))
+      expect contact_area(corners.contacts(space)) == support
+      expect not corner.has_room(extent) or support <= corner.footing
     }
 
     roomy = corners.open.filter(corner => corner.has_room(extent))

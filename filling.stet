@@ -95,6 +95,13 @@ fn find_spot(load: Load, corners: Corners, box: Box) -> (Orientation, Space) fai
       if not corner.has_room(extent) { continue }
       if best is not none and corner.capacity(extent) <= best_capacity { continue }
       space = corner.space_for(extent)
+
+      // Most attempts end here, without a search for their contacts.
+      if not load.is_supported(space, corner.footing) {
+        reason = closer(reason, :unsupported)
+        continue
+      }
+
       _ = load.check_footing(box, space, corners.contacts(space)) catch refusal {
         reason = closer(reason, refusal)
         continue

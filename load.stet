@@ -102,6 +102,11 @@ internal fn Load.can_take_weight(self, box: Box) -> Bool {
   @weight + box.weight <= @container.max_weight
 }
 
+// Whether a box would be held up well enough, with this area of its base on other boxes.
+internal fn Load.is_supported(self, space: Space, area: Int) -> Bool {
+  space.z == 0 or i128(area) * 100 >= i128(space.base_area()) * @min_support
+}
+
 // Checks that the boxes at these contacts can hold a new one up, and returns the weight that each
 // box in the stack would gain.
 internal fn Load.check_footing(
@@ -110,10 +115,7 @@ internal fn Load.check_footing(
   space: Space,
   rests_on: [Contact],
 ) -> ignorable List<Share> fails Reason {
-  if space.z > 0 and i128(contact_area(rests_on)) * 100 < i128(space.base_area()) * @min_support {
-    fail :unsupported
-  }
-
+  if not @is_supported(space, contact_area(rests_on)) { fail :unsupported }
   for contact in rests_on {
     below = @placements[contact.step]
     if below.box.stop < box.stop { fail :would_block(below.id) }
@@ -141,4 +143,4 @@ fn contacts(placements: [Placement], space: Space) -> List<Contact> {
   found
 }
 
-fn contact_area(rests_on: [Contact]) -> Int { rests_on.sum(contact => contact.area) }
+internal fn contact_area(rests_on: [Contact]) -> Int { rests_on.sum(contact => contact.area) }
