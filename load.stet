@@ -1,7 +1,7 @@
 // The boxes in one container. Load.add is the only way in, and it enforces every rule, so the
 // search for good positions can't produce an unsafe load.
 
-part crushing
+part crushing, rules
 
 import ./cargo { Box, Container, Orientation, Percent, Weight }
 import ./space { Area, Position, Space }
@@ -59,6 +59,36 @@ pub type Load {
   // The grains of weight on top of each placement.
   carried: List<Int>,
 }
+  claim every placed in @placements {
+    is_within(placed.space, @container)
+      and is_oriented(placed.box, placed.orientation, placed.space)
+  }
+
+  // No two boxes intersect, and each is loaded after everything beneath it.
+  claim every step, placed in @placements {
+    every earlier in 0..step {
+      not intersect(placed.space, @placements[earlier].space)
+        and not is_beneath(placed.space, @placements[earlier].space)
+    }
+  }
+
+  // Each rests on the floor, or on enough of the boxes that were loaded before it.
+  claim every step, placed in @placements {
+    is_held_up(placed.space, @placements[..step], @min_support)
+  }
+
+  // None sits on one that leaves earlier.
+  claim every upper in @placements {
+    every lower in @placements {
+      if sits_on(upper.space, lower.space) { upper.box.stop <= lower.box.stop }
+    }
+  }
+
+  claim every step, placed in @placements {
+    lists_contacts(placed.rests_on, placed.space, @placements[..step])
+  }
+
+  claim @weight == @placements.sum(placed => placed.box.weight) and @weight <= @container.max_weight
 
 internal fn Load.empty(container_id: Size, container: Container, min_support: Percent) -> Load {
   Load { container_id, container, min_support, placements: [], weight: 0, carried: [] }
@@ -125,6 +155,10 @@ internal fn Load.check_footing(
 }
 
 fn landing_height(placements: [Placement], column: Space) -> Position {
+  claim every placed in placements {
+    if overlap_from_above(placed.space, column) { placed.space.z + placed.space.height <= result }
+  }
+
   var height = 0
   for placed in placements {
     if placed.space.shares_column(column) { height = max(height, placed.space.top()) }
@@ -134,6 +168,10 @@ fn landing_height(placements: [Placement], column: Space) -> Position {
 }
 
 fn contacts(placements: [Placement], space: Space) -> List<Contact> {
+  claim lists_contacts(result, space, placements)
+  claim result.sum(contact => contact.area)
+    == placements.sum(below => touching_area(space, below.space))
+
   var found = List<Contact>()
   for step, placed in placements {
     area = space.area_on(placed.space)

@@ -1,0 +1,76 @@
+// The terms that Load's claims are written in. They follow the spec's words, and on purpose call
+// none of the code that they judge.
+
+part of load
+
+// The length that two intervals have in common.
+spec fn overlap(a_start: Int, a_size: Int, b_start: Int, b_size: Int) -> Int {
+  max(min(a_start + a_size, b_start + b_size) - max(a_start, b_start), 0)
+}
+
+spec fn overlap_from_above(a: Space, b: Space) -> Bool {
+  overlap(a.x, a.length, b.x, b.length) > 0 and overlap(a.y, a.width, b.y, b.width) > 0
+}
+
+spec fn intersect(a: Space, b: Space) -> Bool {
+  overlap_from_above(a, b) and overlap(a.z, a.height, b.z, b.height) > 0
+}
+
+// It's beneath even if there's a gap between them.
+spec fn is_beneath(lower: Space, upper: Space) -> Bool {
+  overlap_from_above(lower, upper) and lower.z + lower.height <= upper.z
+}
+
+spec fn sits_on(upper: Space, lower: Space) -> Bool {
+  overlap_from_above(upper, lower) and lower.z + lower.height == upper.z
+}
+
+spec fn touching_area(upper: Space, lower: Space) -> Int {
+  if not sits_on(upper, lower) { return 0 }
+  overlap(upper.x, upper.length, lower.x, lower.length)
+    * overlap(upper.y, upper.width, lower.y, lower.width)
+}
+
+spec fn is_within(space: Space, container: Container) -> Bool {
+  space.x + space.length <= container.length
+    and space.y + space.width <= container.width
+    and space.z + space.height <= container.height
+}
+
+// The space has the box's own sizes, arranged in one of the ways that the box allows.
+spec fn is_oriented(box: Box, orientation: Orientation, space: Space) -> Bool {
+  (along, across, up) = match orientation {
+    :upright | :upright_turned => (box.length, box.width, box.height)
+    :on_side | :on_side_turned => (box.length, box.height, box.width)
+    :on_end | :on_end_turned => (box.height, box.width, box.length)
+  }
+
+  is_turned = orientation is :upright_turned | :on_side_turned | :on_end_turned
+  box.orientations.has(orientation)
+    and space.height == up
+    and space.length == (if is_turned { across } else { along })
+    and space.width == (if is_turned { along } else { across })
+}
+
+spec fn is_held_up(space: Space, earlier: [Placement], percent: Int) -> Bool {
+  space.z == 0
+    or 100 * earlier.sum(below => touching_area(space, below.space))
+      >= percent * space.length * space.width
+}
+
+// The contacts name each earlier box that the space sits on, once, with the area that they share.
+spec fn lists_contacts(rests_on: [Contact], space: Space, earlier: [Placement]) -> Bool {
+  (every contact in rests_on {
+    contact.step < earlier.size
+      and contact.area > 0
+      and contact.area == touching_area(space, earlier[contact.step].space)
+  })
+    and (every i in 0..rests_on.size {
+      every j in 0..i { rests_on[j].step < rests_on[i].step }
+    })
+    and every step, below in earlier {
+      if sits_on(space, below.space) {
+        any contact in rests_on { contact.step == step }
+      }
+    }
+}
