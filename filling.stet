@@ -82,6 +82,8 @@ fn place(edit load: Load, edit corners: Corners, id: Size, box: Box) fails Reaso
 
 // Finds the first corner that can take the box, and the orientation that suits that corner best.
 fn find_spot(load: Load, corners: Corners, box: Box) -> (Orientation, Space) fails Reason {
+  claim if succeeds { box.orientations.has(result.0) }
+
   if not box.fits_inside(load.container) { fail :too_large }
   if not load.can_take_weight(box) { fail :too_heavy }
 

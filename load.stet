@@ -1,7 +1,7 @@
 // The boxes in one container. Load.add is the only way in, and it enforces every rule, so the
 // search for good positions can't produce an unsafe load.
 
-part crushing, rules
+part crushing, rules, proofs/gains
 
 import ./cargo { Box, Container, Orientation, Percent, Weight }
 import ./space { Area, Position, Space }
@@ -88,6 +88,12 @@ pub type Load {
     lists_contacts(placed.rests_on, placed.space, @placements[..step])
   }
 
+  // A box's recorded load covers all that comes down onto it, and is within its limit.
+  claim @carried.size == @placements.size and every step, placed in @placements {
+    received(@placements, @carried, step) <= @carried[step]
+      and 0 <= @carried[step] <= placed.box.max_load * grains_per_unit
+  }
+
   claim @weight == @placements.sum(placed => placed.box.weight) and @weight <= @container.max_weight
 
 internal fn Load.empty(container_id: Size, container: Container, min_support: Percent) -> Load {
@@ -104,7 +110,7 @@ internal fn Load.add(
   x: Position,
   y: Position,
 ) -> Space fails Reason {
-  require box.orientations.has(orientation)
+  proved require box.orientations.has(orientation)
 
   if not @can_take_weight(box) { fail :too_heavy }
   extent = box.extent(orientation)
@@ -114,9 +120,11 @@ internal fn Load.add(
   rests_on = contacts(@placements, space)
   gains = @check_footing(box, space, rests_on)
 
-  for gain in gains { @carried[gain.step] += gain.grains }
+  placed = Placement { id, box, orientation, space, rests_on }
+  take_on(edit @carried, gains)
+  proof new_box_is_borne(@placements, old @carried, @carried, gains, placed)
   @carried.push(0)
-  @placements.push(Placement { id, box, orientation, space, rests_on })
+  @placements.push(placed)
   @weight += box.weight
   space
 }

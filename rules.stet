@@ -74,3 +74,26 @@ spec fn lists_contacts(rests_on: [Contact], space: Space, earlier: [Placement]) 
       }
     }
 }
+
+// A contact's part of some weight, by its share of the whole area of contact. It's rounded up.
+spec fn portion(grains: Int, area: Int, whole: Int) -> Int {
+  if whole > 0 { (grains * area).ceil_div(whole) } else { 0 }
+}
+
+// How much of the weight that's put on these contacts goes to the box at this step.
+spec fn handed(rests_on: [Contact], grains: Int, step: Int) -> Int {
+  whole = rests_on.sum(contact => contact.area)
+  rests_on.sum(contact => if contact.step == step {
+    portion(grains, contact.area, whole)
+  } else {
+    0
+  })
+}
+
+// What the box at this step gets, when every box hands down its own weight and all that it carries.
+spec fn received(placements: [Placement], carried: [Int], step: Int) -> Int {
+  range_list(0, placements.size).sum(above => {
+    own = placements[above].box.weight * grains_per_unit
+    handed(placements[above].rests_on, own + (carried.get(above) else 0), step)
+  })
+}
