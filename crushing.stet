@@ -132,6 +132,7 @@ fn take_on(edit carried: List<Int>, gains: [Share]) {
 // The weight on top of the box at this step of the loading order, to the nearest unit.
 pub fn Load.weight_on(self, step: Size) -> Weight {
   require step < @placements.size
+  claim result <= @placements[step].box.max_load
 
   (@carried[step] + grains_per_unit / 2) / grains_per_unit
 }

@@ -7,6 +7,8 @@ import ./space { Space }
 
 pub data Leftover { id: Size, reason: Reason }
 
+pub spec fn times_left(leftovers: [Leftover], id: Int) -> Int { leftovers.count(it => it.id == id) }
+
 pub data Filling { load: Load, leftovers: List<Leftover> }
 
 // Which boxes are offered first.
@@ -36,6 +38,12 @@ pub fn Strategy.rank(self, box: Box) -> (i128, Int, i128) {
 
 // Puts as many of the waiting boxes as it can into an empty load, offering them in order.
 pub fn fill(take load: Load, sweep: Sweep, boxes: [Box], waiting: [Size]) -> Filling {
+  proved require load.placements.is_empty()
+  claim result.load.has_terms_of(old load) and result.load.draws_from(boxes)
+  claim every id: Size {
+    result.load.times_placed(id) + times_left(result.leftovers, id) == waiting.count(it => it == id)
+  }
+
   thinnest = waiting.map(id => boxes[id].thinnest_side()).min()
     else return Filling { load, leftovers: [] }
 
@@ -45,6 +53,13 @@ pub fn fill(take load: Load, sweep: Sweep, boxes: [Box], waiting: [Size]) -> Fil
   // A box that was refused may find support on one that came after it. So go round until nothing
   // more fits, which also makes each reason true of the finished load.
   loop {
+    invariant load.has_terms_of(old load) and load.draws_from(boxes)
+    invariant every id: Size {
+      load.times_placed(id) + queue.count(it => it == id) == waiting.count(it => it == id)
+    }
+
+    decreases queue.size
+
     leftovers = offer_each(edit load, edit corners, boxes, queue)
     if leftovers.size == queue.size { return Filling { load, leftovers } }
     queue = leftovers.map(leftover => leftover.id)
@@ -57,8 +72,21 @@ fn offer_each(
   boxes: [Box],
   queue: [Size],
 ) -> List<Leftover> {
+  proved require load.draws_from(boxes)
+  claim load.has_terms_of(old load) and load.draws_from(boxes) and result.size <= queue.size
+  claim every id: Size {
+    load.times_placed(id) + times_left(result, id)
+      == (old load).times_placed(id) + queue.count(it => it == id)
+  }
+
   var leftovers = List<Leftover>()
   for index, id in queue {
+    invariant load.has_terms_of(old load) and load.draws_from(boxes)
+    invariant every other: Size {
+      load.times_placed(other) + times_left(leftovers, other)
+        == (old load).times_placed(other) + queue[..index].count(it => it == other)
+    }
+
     // Nothing has changed since an identical box was refused, so this one would be too.
     if leftovers.last() is some(last)
         and last.id == queue[index - 1]

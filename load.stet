@@ -111,6 +111,15 @@ internal fn Load.add(
   y: Position,
 ) -> Space fails Reason {
   proved require box.orientations.has(orientation)
+  claim @has_terms_of(old self)
+  claim if succeeds {
+    @placements.last() is some(placed)
+      and @placements == old @placements + [placed]
+      and placed.id == id
+      and placed.box == box
+  } else {
+    @placements == old @placements
+  }
 
   if not @can_take_weight(box) { fail :too_heavy }
   extent = box.extent(orientation)

@@ -97,3 +97,18 @@ spec fn received(placements: [Placement], carried: [Int], step: Int) -> Int {
     handed(placements[above].rests_on, own + (carried.get(above) else 0), step)
   })
 }
+
+internal spec fn Load.has_terms_of(self, other: Load) -> Bool {
+  @container_id == other.container_id
+    and @container == other.container
+    and @min_support == other.min_support
+}
+
+// Each placement describes the caller's box that has its id.
+internal spec fn Load.draws_from(self, boxes: [Box]) -> Bool {
+  every placed in @placements { placed.id < boxes.size and placed.box == boxes[placed.id] }
+}
+
+internal spec fn Load.times_placed(self, id: Int) -> Int {
+  @placements.count(placed => placed.id == id)
+}

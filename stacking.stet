@@ -4,7 +4,7 @@
 pub module
 
 import ./cargo
-import ./filling { Strategy }
+import ./filling { Strategy, times_left }
 import ./load as loads
 import ./space
 
@@ -36,10 +36,38 @@ pub data Plan {
   leftovers: List<Leftover>,
 }
 
+// Each box is either placed once or left over once, and the plan names no others.
+pub spec fn Plan.accounts_for(self, boxes: [Box]) -> Bool {
+  every id: Size {
+    @loads.sum(load => load.times_placed(id)) + times_left(@leftovers, id)
+      == if id < boxes.size { 1 } else { 0 }
+  }
+}
+
+// The rules that each Load keeps are about the caller's own boxes, containers and share of support,
+// and no container is used twice.
+pub spec fn are_as_given(
+  used: [Load],
+  boxes: [Box],
+  containers: [Container],
+  min_support: Percent,
+) -> Bool {
+  every index, load in used {
+    load.draws_from(boxes)
+      and load.container_id < containers.size
+      and load.container == containers[load.container_id]
+      and load.min_support == min_support
+      and every earlier in 0..index { used[earlier].container_id < load.container_id }
+  }
+}
+
 // Fills each container in turn with the boxes that are still waiting. A box that isn't on the floor
 // gets at least min_support percent of its base supported. The plan names each box and container by
 // its position in these lists.
 pub fn pack(boxes: [Box], containers: [Container], min_support: Percent = 75) -> Plan {
+  claim result.accounts_for(boxes)
+  claim are_as_given(result.loads, boxes, containers, min_support)
+
   var best = pack_by(Strategy.all[0], boxes, containers, min_support)
   for strategy in Strategy.all[1..] {
     if best.leftovers.is_empty() and best.loads.size <= 1 { break }
@@ -63,11 +91,21 @@ fn pack_by(
   containers: [Container],
   min_support: Percent,
 ) -> Plan {
+  claim result.accounts_for(boxes)
+  claim are_as_given(result.loads, boxes, containers, min_support)
+
   var used = List<Load>()
   var waiting: List<Size> = List.filled_by(boxes.size, id => id)
   waiting.sort_by(id => strategy.rank(boxes[id]))
   var reasons = List.filled(boxes.size, Reason.no_container)
   for container_id, container in containers {
+    invariant are_as_given(used, boxes, containers, min_support)
+    invariant every load in used { load.container_id < container_id }
+    invariant every id: Size {
+      used.sum(load => load.times_placed(id)) + waiting.count(it => it == id)
+        == if id < boxes.size { 1 } else { 0 }
+    }
+
     empty = Load.empty(container_id, container, min_support)
     filled = filling.fill(empty, strategy.sweep, boxes, waiting)
     for leftover in filled.leftovers {
