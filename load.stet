@@ -21,6 +21,20 @@ pub type Reason =
   // It would put the box with this id over its max_load.
   | would_crush(Size)
 
+Reason is Shown {
+  fn text(self) -> Text {
+    match self {
+      :no_container => "there are no containers"
+      :too_large => "it's too large for any container"
+      :too_heavy => "it would put the container over its weight limit"
+      :no_room => "no corner has room for it"
+      :unsupported => "too little of its base would be supported"
+      :would_block(id) => "it would sit on box {id}, which leaves earlier"
+      :would_crush(id) => "it would crush box {id}"
+    }
+  }
+}
+
 // Of two reasons, the one from the attempt that passed more checks, or else the first.
 internal fn closer(first: Reason, second: Reason) -> Reason {
   if checks_passed(second) > checks_passed(first) { second } else { first }

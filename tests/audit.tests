@@ -2,7 +2,9 @@
 // geometry or arithmetic with the package.
 
 import random
-import stacking { Box, Container, Load, Orientation, Percent, Placement, Plan, any_side_up, pack }
+import stacking {
+  Box, Container, Load, Orientation, Percent, Placement, Plan, Reason, any_side_up, pack,
+}
 
 fn audit(boxes: [Box], containers: [Container], min_support: Percent) -> ignorable Plan {
   plan = pack(boxes, containers, min_support)
@@ -184,15 +186,52 @@ test "crowded plans keep every rule" (seed: u32, min_support: Percent) {
 }
 
 test "crowded plans are tall, and meet each rule about stacking" {
-  var reasons = Set<Text>(), bridges = 0
+  var reasons = List<Reason>(), bridges = 0
   for seed in 0..20 {
     plan = audit(crowd(seed), [crate], 75)
-    bridges += plan.loads[0].placements.count(
-      placed => placed.rests_on.size > 1 and placed.space.z > 3
-    )
-    for leftover in plan.leftovers { reasons.add("{leftover.reason}".cut('(').0) }
+    bridges += plan.loads[0].placements.count(it => it.rests_on.size > 1 and it.space.z > 3)
+    for leftover in plan.leftovers { reasons.push(leftover.reason) }
   }
 
   expect bridges > 20
-  expect reasons.keys().sorted() == ["no_room", "unsupported", "would_block", "would_crush"]
+  expect reasons.has(:no_room) and reasons.has(:unsupported)
+  expect reasons.any(it => it is :would_block(_)) and reasons.any(it => it is :would_crush(_))
+  expect not reasons.has(:no_container)
+    and not reasons.has(:too_large)
+    and not reasons.has(:too_heavy)
+}
+
+// The audit can't visit every cell of a huge plan, so that is compared with a small one.
+test "a plan is the same in units so fine that they reach the limits" (seed: u32) {
+  scale = 100_000_000
+  boxes = crowd(seed)
+  coarse = audit(boxes, [crate], 75).loads[0]
+  scaled = boxes.map(box => Box {
+    ..box,
+    length: box.length * scale,
+    width: box.width * scale,
+    height: box.height * scale,
+  })
+
+  fine = pack(scaled, [
+    Container {
+      length: crate.length * scale,
+      width: crate.width * scale,
+      height: crate.height * scale,
+    },
+  ]).loads[0]
+  expect fine.placements.map(
+    it => (it.id, it.orientation, it.space.x / scale, it.space.y / scale, it.space.z / scale)
+  )
+    == coarse.placements.map(
+      it => (it.id, it.orientation, Int(it.space.x), Int(it.space.y), Int(it.space.z))
+    )
+}
+
+test "any values that the types allow get a plan, with fitting reasons" (
+  boxes: List<Box>,
+  containers: List<Container>,
+  min_support: Percent,
+) {
+  audit_reasons(pack(boxes, containers, min_support), boxes, containers)
 }

@@ -101,3 +101,15 @@ test "of two plans that place everything, the one with fewer containers wins" {
   tiles = Box { length: 2, width: 2, height: 1, weight: 50 }
   expect ids(pack([eggs, tiles], [shaft, shaft])) == [[1, 0]]
 }
+
+test "turning some boxes fits more than one orientation would" {
+  carton = Box { length: 40, width: 30, height: 25, weight: 8 }
+  pallet = Container { length: 120, width: 100, height: 25 }
+  expect pack(List.filled(10, carton), [pallet]).leftovers.is_empty()
+}
+
+test "thousands of boxes fill several containers with no gaps" {
+  plan =
+    pack(List.filled(3000, cube), List.filled(4, Container { length: 20, width: 20, height: 20 }))
+  expect plan.loads.map(load => load.placements.size) == [1000, 1000, 1000]
+}
