@@ -89,12 +89,6 @@ fn divide(edit pending: List<Share>, rests_on: [Contact], grains: Int) {
         })
     }
 
-    invariant every bound: Size {
-      if all_before(old pending, bound) and (every other in rests_on { other.step < bound }) {
-        all_before(pending, bound)
-      }
-    }
-
     part = grains.mul_div(contact.area, whole, :ceiling) else panic("a part is at most the whole")
     merge(edit pending, Share { step: contact.step, grains: part })
   }

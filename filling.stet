@@ -53,7 +53,6 @@ pub fn fill(take load: Load, sweep: Sweep, boxes: [Box], waiting: [Size]) -> Fil
   // A box that was refused may find support on one that came after it. So go round until nothing
   // more fits, which also makes each reason true of the finished load.
   loop {
-    invariant load.has_terms_of(old load) and load.draws_from(boxes)
     invariant every id: Size {
       load.times_placed(id) + queue.count(it => it == id) == waiting.count(it => it == id)
     }

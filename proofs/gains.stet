@@ -33,10 +33,6 @@ spec fn rests_downward(placements: [Placement]) -> Bool {
   }
 }
 
-proof fn portion_in_two(a: Int, b: Int, area: Int, whole: Int) {
-  claim portion(a + b, area, whole) <= portion(a, area, whole) + portion(b, area, whole)
-}
-
 // Rounding up twice never hands down less than rounding up once.
 proof fn handed_in_two(rests_on: [Contact], a: Int, b: Int, step: Int) {
   claim handed(rests_on, a + b, step) <= handed(rests_on, a, step) + handed(rests_on, b, step)
@@ -45,8 +41,6 @@ proof fn handed_in_two(rests_on: [Contact], a: Int, b: Int, step: Int) {
   prove every contact in rests_on {
     portion(a + b, contact.area, whole)
       <= portion(a, contact.area, whole) + portion(b, contact.area, whole)
-  } by {
-    portion_in_two(a, b, contact.area, whole)
   }
 }
 
@@ -85,17 +79,9 @@ proof fn all_gains(
     between = after.with_item_at(last.step, after[last.step] - last.grains)
     all_gains(placements, before, between, rest, step)
     one_gain(placements, between, last.step, last.grains, step)
-    prove after == between.with_item_at(last.step, between[last.step] + last.grains)
   } else {
     all_gains(placements, before, after, rest, step)
   }
-}
-
-proof fn one_more_box(placements: [Placement], carried: [Int], placed: Placement, step: Int) {
-  require carried.size == placements.size
-  claim received(placements + [placed], carried + [0], step)
-    == received(placements, carried, step)
-      + handed(placed.rests_on, placed.box.weight * grains_per_unit, step)
 }
 
 proof fn new_box_is_borne(
@@ -123,10 +109,8 @@ proof fn new_box_is_borne(
     received(placements + [placed], after + [0], step) <= after[step]
   } by {
     all_gains(placements, before, after, gains, step)
-    one_more_box(placements, after, placed, step)
   }
 
-  one_more_box(placements, after, placed, placements.size)
   prove every above in 0..placements.size {
     handed(
       placements[above].rests_on,
@@ -134,6 +118,4 @@ proof fn new_box_is_borne(
       placements.size,
     ) == 0
   }
-
-  prove received(placements, after, placements.size) == 0
 }
