@@ -12,3 +12,12 @@
 4. A box is loaded after everything beneath it.
 5. A box never sits on one that must leave earlier.
 6. No box is lost or packed twice: each is either placed or left over with a reason.
+
+## Other rules
+- The same input always gives the same plan. Boxes that tie are offered in the caller's order.
+- The best plan is the one that places the most volume, and then the one with the fewest containers.
+- Later stops are offered first, so they tend to be at the back or the bottom. Stops are mixed only if that gives a better plan.
+- A box's load limit is the same whichever side is up, and doesn't count its own weight.
+- A share of weight is rounded up to 1/3,628,800 of a unit. So a box that would bring another exactly to its limit may be refused, if its weight is split in unusual fractions such as elevenths.
+- A leftover's reason is true of the finished plan, and not just of the moment when it was first refused.
+- A box has to allow at least one orientation.

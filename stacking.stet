@@ -8,10 +8,6 @@ import ./filling { Strategy, times_left }
 import ./load as loads
 import ./space
 
-pub type Area = space.Area
-
-pub type Position = space.Position
-
 pub type Length = cargo.Length
 pub type Weight = cargo.Weight
 pub type Percent = cargo.Percent
@@ -19,6 +15,8 @@ pub type Orientation = cargo.Orientation
 pub type Orientations = cargo.Orientations
 pub type Box = cargo.Box
 pub type Container = cargo.Container
+pub type Position = space.Position
+pub type Area = space.Area
 pub type Space = space.Space
 pub type Contact = loads.Contact
 pub type Placement = loads.Placement
