@@ -108,3 +108,42 @@ test "loads are exact at the largest weights and areas" {
   load.lower(Box { ..slab, weight: heaviest - 1 }, 0)
   expect load.weights_on() == [heaviest - 1, heaviest - 1, 0]
 }
+
+// This is the table in README.md, from the first check to the last.
+const reasons_in_order: List<(Reason, Text)> = [
+  (:no_container, "there are no containers"),
+  (:too_large, "it's too large for any container"),
+  (:too_heavy, "it would put the container over its weight limit"),
+  (:no_room, "no corner has room for it"),
+  (:unsupported, "too little of its base would be supported"),
+  (:would_block(7), "it would sit on box 7, which leaves earlier"),
+  (:would_crush(3), "it would crush box 3"),
+]
+
+test "of any two reasons, the one from the later check is kept" {
+  for i, (first, _) in reasons_in_order {
+    for j, (second, _) in reasons_in_order {
+      expect closer(first, second) == reasons_in_order[max(i, j)].0
+    }
+  }
+}
+
+test "of two reasons from the same check, the first is kept" {
+  expect closer(:would_block(2), :would_block(1)) == :would_block(2)
+  expect closer(:would_crush(1), :would_crush(2)) == :would_crush(1)
+}
+
+test "each reason has its own words" {
+  for (reason, words) in reasons_in_order { expect "{reason}" == words }
+}
+
+test "a box that breaks several rules is refused for the first" {
+  var load = empty_van()
+  load.lower(Box { ..plank(2), max_load: 0 }, 0)
+  late = Box { ..plank(20, weight: 100), stop: 2 }
+  expect load.lower(late, 1) fails :too_heavy
+  expect load.lower(Box { ..late, weight: 1 }, 1) fails :no_room
+  expect load.lower(Box { ..late, weight: 1 }, 0) fails :unsupported
+  expect load.lower(Box { ..plank(2), stop: 2 }, 0) fails :would_block(10)
+  expect load.lower(plank(2), 0) fails :would_crush(10)
+}

@@ -73,6 +73,27 @@ test "the reason comes from the container where the box came closest" {
     == [Leftover { id: 1, reason: :would_crush(0) }]
 }
 
+test "a box that would be crushed is the reason, ahead of one that would be blocked" {
+  // The lid can carry neither of the others, and is too small to be worth their place.
+  early = Box { length: 2, width: 2, height: 3, weight: 1, max_load: 99 }
+  fragile = Box { ..early, max_load: 0, stop: 2 }
+  lid = Box { length: 2, width: 2, height: 1, weight: 100, max_load: 0, stop: 2 }
+  crushes = [Leftover { id: 2, reason: :would_crush(1) }]
+  expect pack([early, fragile, lid], [Container { ..shaft, length: 4 }]).leftovers == crushes
+  expect pack([early, fragile, lid], [shaft, shaft]).leftovers == crushes
+}
+
+test "a box that would both block and crush another is stopped by the earlier check" {
+  early = Box { length: 2, width: 2, height: 3, weight: 1, max_load: 0 }
+  lid = Box { length: 2, width: 2, height: 1, weight: 1, max_load: 0, stop: 2 }
+  expect pack([early, lid], [shaft]).leftovers == [Leftover { id: 1, reason: :would_block(0) }]
+}
+
+test "a box that's too large and too heavy is too large" {
+  expect pack([cube], [Container { ..shaft, width: 1, max_weight: 0 }]).leftovers
+    == [Leftover { id: 0, reason: :too_large }]
+}
+
 test "a box that's refused doesn't rule out a lighter one of the same size" {
   base = Box { ..cube, max_load: 9, stop: 2 }
   plan = pack([base, cube, cube, Box { ..cube, weight: 9 }], [shaft])
