@@ -20,4 +20,5 @@
 - A box's load limit is the same whichever side is up, and doesn't count its own weight.
 - A share of weight is rounded up to 1/3,628,800 of a unit. So a box that would bring another exactly to its limit may be refused, if its weight is split in unusual fractions such as elevenths.
 - A leftover's reason is true of the finished plan, and not just of the moment when it was first refused.
+- Boxes are only tried at corners. The first is at (0, 0, 0). Each box makes one on its top, and moves each corner that it covers out to its two far sides. A point isn't a corner if it has less room along some axis than the shortest side of the boxes that were waiting for that container, or if there's no floor or top at its level for a box to reach.
 - A box has to allow at least one orientation.

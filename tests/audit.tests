@@ -2,6 +2,7 @@
 // geometry or arithmetic with the package.
 
 import random
+import ./reasons { audit_reasons, sides }
 import stacking {
   Box, Container, Load, Orientation, Percent, Placement, Plan, Reason, any_side_up, pack,
 }
@@ -23,7 +24,7 @@ fn audit(boxes: [Box], containers: [Container], min_support: Percent) -> ignorab
 
   expect ids.sorted() == List.filled_by(boxes.size, id => id)
   expect plan.leftovers.map(leftover => leftover.id).is_sorted()
-  audit_reasons(plan, boxes, containers)
+  audit_reasons(plan, boxes, containers, min_support)
   plan
 }
 
@@ -32,16 +33,6 @@ fn audit_orientation(placed: Placement) {
   space = placed.space
   expect box.orientations.has(placed.orientation)
   expect (space.length, space.width, space.height) == sides(box, placed.orientation)
-}
-
-fn sides(box: Box, orientation: Orientation) -> (Int, Int, Int) {
-  (along, across, up) = match orientation {
-    :upright | :upright_turned => (box.length, box.width, box.height)
-    :on_side | :on_side_turned => (box.length, box.height, box.width)
-    :on_end | :on_end_turned => (box.height, box.width, box.length)
-  }
-
-  if orientation.name.ends_with("_turned") { (across, along, up) } else { (along, across, up) }
 }
 
 fn audit_load(load: Load, container: Container, min_support: Percent) {
@@ -84,40 +75,6 @@ fn audit_weights(load: Load, supporters: [List<Int>]) {
     total = carried[step] + F64(placed.box.weight)
     for below in supporters[step] { carried[below] += total / F64(supporters[step].size) }
   }
-}
-
-fn audit_reasons(plan: Plan, boxes: [Box], containers: [Container]) {
-  for leftover in plan.leftovers {
-    box = boxes[leftover.id]
-    var is_small_enough = false, is_light_enough = false, others = List<Int>()
-    for id, container in containers {
-      if not fits(box, container) { continue }
-      is_small_enough = true
-      load = plan.loads.first_where(it => it.container_id == id)
-      if (load?.weight else 0) + box.weight > container.max_weight { continue }
-      is_light_enough = true
-
-      // An empty container would have taken it.
-      used = load else panic("box {leftover.id} was left out of an empty container")
-      for placed in used.placements { others.push(placed.id) }
-    }
-
-    expect match leftover.reason {
-      :no_container => containers.is_empty()
-      :too_large => not containers.is_empty() and not is_small_enough
-      :too_heavy => is_small_enough and not is_light_enough
-      :no_room | :unsupported => is_light_enough
-      :would_block(other) => others.has(other) and boxes[other].stop < box.stop
-      :would_crush(other) => others.has(other) and box.weight > 0
-    }
-  }
-}
-
-fn fits(box: Box, container: Container) -> Bool {
-  box.orientations.any(orientation => {
-    (length, width, height) = sides(box, orientation)
-    length <= container.length and width <= container.width and height <= container.height
-  })
 }
 
 type Side = Int where 1 <= it <= 6
@@ -233,5 +190,5 @@ test "any values that the types allow get a plan, with fitting reasons" (
   containers: List<Container>,
   min_support: Percent,
 ) {
-  audit_reasons(pack(boxes, containers, min_support), boxes, containers)
+  audit_reasons(pack(boxes, containers, min_support), boxes, containers, min_support)
 }

@@ -1,0 +1,177 @@
+// Checks that each leftover's reason is true of the finished plan, by trying the box again at every
+// corner of every container. It follows README.md and NOTES.md, and calls none of the package's
+// code.
+
+import stacking { Box, Container, Orientation, Percent, Placement, Plan, Reason }
+
+pub fn audit_reasons(plan: Plan, boxes: [Box], containers: [Container], min_support: Percent) {
+  var sites = List<Site>(), waiting = List.filled_by(boxes.size, id => id)
+  for id, container in containers {
+    placements = plan.loads.first_where(it => it.container_id == id)?.placements else []
+    thinnest =
+      waiting.map(it => min(boxes[it].length, min(boxes[it].width, boxes[it].height))).min()
+    var site = Site { container, min_support, thinnest: thinnest else 1 }
+    site.open((0, 0, 0))
+    for placed in placements { site.add(placed) }
+    sites.push(site)
+    waiting.retain(it => not placements.any(placed => placed.id == it))
+  }
+
+  for leftover in plan.leftovers {
+    box = boxes[leftover.id]
+    reasons = [Reason.no_container] + sites.flat_map(site => site.refusals(box))
+    expect reasons.has(leftover.reason)
+    expect reasons.all(reason => progress(reason) <= progress(leftover.reason))
+  }
+}
+
+fn progress(reason: Reason) -> Int {
+  match reason {
+    :no_container => 0
+    :too_large => 1
+    :too_heavy => 2
+    :no_room => 3
+    :unsupported => 4
+    :would_block(_) => 5
+    :would_crush(_) => 6
+  }
+}
+
+pub fn sides(box: Box, orientation: Orientation) -> (Int, Int, Int) {
+  (along, across, up) = match orientation {
+    :upright | :upright_turned => (box.length, box.width, box.height)
+    :on_side | :on_side_turned => (box.length, box.height, box.width)
+    :on_end | :on_end_turned => (box.height, box.width, box.length)
+  }
+
+  if orientation.name.ends_with("_turned") { (across, along, up) } else { (along, across, up) }
+}
+
+type Point = (Int, Int, Int)
+data Block { from: Point, to: Point }
+
+fn block(from: Point, size: (Int, Int, Int)) -> Block {
+  Block { from, to: (from.0 + size.0, from.1 + size.1, from.2 + size.2) }
+}
+
+// The area that the two share when they're seen from above.
+fn Block.shadow_on(self, other: Block) -> Int {
+  max(min(@to.0, other.to.0) - max(@from.0, other.from.0), 0)
+    * max(min(@to.1, other.to.1) - max(@from.1, other.from.1), 0)
+}
+
+// Whether this is in the way of lowering the other into place.
+fn Block.hinders(self, other: Block) -> Bool { @shadow_on(other) > 0 and @to.2 > other.from.2 }
+
+const grains = 3_628_800
+
+data Stowed { id: Size, box: Box, block: Block, grains_on_top: i128 = 0 }
+
+// A container, with its boxes in loading order and the corners that they leave.
+data Site {
+  container: Container,
+  min_support: Percent,
+  thinnest: Int,
+  stowed: List<Stowed> = [],
+  corners: List<Point> = [],
+}
+
+fn Site.has_room(self, block: Block) -> Bool {
+  block.to.0 <= @container.length
+    and block.to.1 <= @container.width
+    and block.to.2 <= @container.height
+    and not @stowed.any(it => it.block.hinders(block))
+}
+
+// The area of the block's base that's on each box.
+fn Site.areas_under(self, block: Block) -> List<Int> {
+  @stowed.map(it => if it.block.to.2 == block.from.2 { it.block.shadow_on(block) } else { 0 })
+}
+
+// The grains that each box would gain if this weight were put in the block.
+fn Site.gains(self, block: Block, weight: Int) -> List<i128> {
+  var gains = @shares(block, i128(weight) * grains)
+  for step, it in reverse @stowed {
+    if gains[step] == 0 { continue }
+    for below, share in @shares(it.block, gains[step]) { gains[below] += share }
+  }
+
+  gains
+}
+
+fn Site.shares(self, block: Block, total: i128) -> List<i128> {
+  areas = @areas_under(block)
+  whole = areas.sum()
+  areas.map(area => if area == 0 { 0 } else { (total * area + whole - 1) / whole })
+}
+
+fn Site.is_roomy(self, point: Point) -> Bool {
+  [(@thinnest, 1, 1), (1, @thinnest, 1), (1, 1, @thinnest)].all(rod => @has_room(block(point, rod)))
+}
+
+fn Site.open(edit self, point: Point) {
+  if not @is_roomy(point) { return }
+
+  // A box's top is within reach if there's room to get level with it along both x and y.
+  has_footing = point.2 == 0 or @stowed.any(it => {
+    (x, y) = (max(it.block.from.0, point.0), max(it.block.from.1, point.1))
+    it.block.to.2 == point.2
+      and x < it.block.to.0
+      and y < it.block.to.1
+      and @has_room(block(point, (x - point.0 + 1, 1, 1)))
+      and @has_room(block(point, (1, y - point.1 + 1, 1)))
+  })
+
+  if has_footing { @corners.push_unique(point) }
+}
+
+fn Site.add(edit self, placed: Placement) {
+  space = placed.space
+  new = block((space.x, space.y, space.z), (space.length, space.width, space.height))
+  expect @corners.has(new.from)
+  for step, gain in @gains(new, placed.box.weight) { @stowed[step].grains_on_top += gain }
+  @stowed.push(Stowed { id: placed.id, box: placed.box, block: new })
+
+  covered = @corners.filter(point => new.hinders(block(point, (1, 1, 1))))
+  @corners = @corners.filter(point => @is_roomy(point))
+  @open((new.from.0, new.from.1, new.to.2))
+  for (x, y, z) in covered {
+    @open((new.to.0, y, z))
+    @open((x, new.to.1, z))
+  }
+}
+
+// All that stops the box from going in here. Each attempt is stopped by the first check that it
+// fails, and may name any box that it would harm.
+fn Site.refusals(self, box: Box) -> List<Reason> {
+  sizes = box.orientations.map(orientation => sides(box, orientation))
+  empty = Site { container: @container, min_support: @min_support, thinnest: @thinnest }
+  if not sizes.any(size => empty.has_room(block((0, 0, 0), size))) { return [:too_large] }
+  if @stowed.sum(it => it.box.weight) + box.weight > @container.max_weight { return [:too_heavy] }
+
+  var reasons: List<Reason> = [:no_room]
+  for corner in @corners {
+    for size in sizes { reasons.append(@refusals_at(box, block(corner, size))) }
+  }
+
+  reasons
+}
+
+fn Site.refusals_at(self, box: Box, block: Block) -> List<Reason> {
+  if not @has_room(block) { return [:no_room] }
+  areas = @areas_under(block)
+  if block.from.2 > 0 and i128(areas.sum()) * 100 < i128(block.shadow_on(block)) * @min_support {
+    return [:unsupported]
+  }
+
+  var blocked = List<Reason>(), crushed = List<Reason>()
+  for step, gain in @gains(block, box.weight) {
+    it = @stowed[step]
+    if areas[step] > 0 and it.box.stop < box.stop { blocked.push(:would_block(it.id)) }
+    if it.grains_on_top + gain > it.box.max_load * grains { crushed.push(:would_crush(it.id)) }
+  }
+
+  // Otherwise the box was left over, though this corner would take it.
+  expect not blocked.is_empty() or not crushed.is_empty()
+  if blocked.is_empty() { crushed } else { blocked }
+}
