@@ -1,4 +1,4 @@
-import stacking { Box, Container, Leftover, Plan, any_side_up, pack }
+import stacking { Box, Container, Leftover, Orientations, Plan, any_side_up, pack }
 
 const cube = Box { length: 2, width: 2, height: 2, weight: 10 }
 
@@ -57,6 +57,22 @@ test "the caller chooses how much support is enough" {
   expect pack([post, lid], [shaft], min_support: 51).leftovers
     == [Leftover { id: 1, reason: :unsupported }]
 }
+
+test "three quarters is enough support, unless the caller says otherwise" {
+  lid = Box { length: 100, width: 1, height: 1, weight: 1, max_load: 0 }
+  post = Box { length: 75, width: 1, height: 2, weight: 1 }
+  slot = Container { length: 100, width: 1, height: 3 }
+  expect pack([post, lid], [slot]).leftovers.is_empty()
+  expect pack([Box { ..post, length: 74 }, lid], [slot]).leftovers
+    == [Leftover { id: 1, reason: :unsupported }]
+}
+
+test "the defaults are those in README.md" {
+  expect cube.stop == 1 and cube.orientations == [:upright, :upright_turned]
+  expect cube.max_load == 1_000_000_000_000 and shaft.max_weight == 1_000_000_000_000
+}
+
+test "a box has to allow some orientation" { expect Orientations.of([]) is none }
 
 test "a refused box is tried again, and doesn't sit on one that leaves earlier" {
   post = Box { length: 1, width: 2, height: 3, weight: 1, stop: 3 }

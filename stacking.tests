@@ -1,0 +1,41 @@
+type Side = Int where 1 <= it <= 4
+data Sample { sides: (Side, Side, Side), weight: Side, max_load: Side, stop: Side }
+
+fn Sample.box(self) -> Box {
+  (length, width, height) = @sides
+  Box { length, width, height, weight: @weight, max_load: @max_load, stop: @stop }
+}
+
+fn volume_left(plan: Plan, boxes: [Box]) -> Int {
+  plan.leftovers.sum(it => boxes[it.id].length * boxes[it.id].width * boxes[it.id].height)
+}
+
+test "the plan is the first that leaves the least volume, in the fewest containers" (
+  samples: List<Sample>,
+  count: Side,
+) {
+  boxes = samples.map(sample => sample.box())
+  containers = List.filled(count, Container { length: 5, width: 4, height: 6 })
+  plans = Strategy.all.map(strategy => pack_by(strategy, boxes, containers, 75))
+  expect plans.min_by(plan => (volume_left(plan, boxes), plan.loads.size))
+    == pack(boxes, containers)
+}
+
+test "volumes are compared exactly, even in the largest containers" {
+  side = cargo.longest
+  hold = Container { length: side, width: side, height: side }
+  full = Box { length: side, width: side, height: side, weight: 0, max_load: 0 }
+  half = Box { ..full, height: side / 2 + 1 }
+  speck = Box { ..full, length: 1, width: 1, height: 1 }
+  rising: List<List<Box>> = [
+    [half],
+    [full],
+    [full, speck],
+    [half, half],
+    [full, half],
+    [half, half, half],
+    [full, full],
+  ]
+  merits = rising.map(boxes => pack(boxes, [hold, hold, hold]).merit())
+  for i in 1..merits.size { expect merits[i - 1] < merits[i] }
+}
