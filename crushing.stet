@@ -53,6 +53,8 @@ fn pass_down(
         or 0 <= gained(gains, step) <= box.box.max_load * grains_per_unit - carried[step]
     }
 
+    decreases if pending.last() is some(latest) { latest.step + 1 } else { 0 }
+
     placed = placements[share.step]
     if share.grains > placed.box.max_load * grains_per_unit - carried[share.step] {
       fail :would_crush(placed.id)

@@ -3,6 +3,8 @@
 
 pub module
 
+must terminate
+
 import ./cargo
 import ./filling { Strategy, times_left }
 import ./load as loads
