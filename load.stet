@@ -1,7 +1,7 @@
 // The boxes in one container. Load.add is the only way in, and it enforces every rule, so the
 // search for good positions can't produce an unsafe load.
 
-part crushing, rules, proofs/gains
+part crushing, rules, proofs/gains, proofs/room
 
 import ./cargo { Box, Container, Orientation, Percent, Weight }
 import ./space { Area, Position, Space }
@@ -102,6 +102,11 @@ pub type Load {
     lists_contacts(placed.rests_on, placed.space, @placements[..step])
   }
 
+  // No part of a box's base is counted twice as support.
+  claim every placed in @placements {
+    placed.rests_on.sum(contact => contact.area) <= placed.space.length * placed.space.width
+  }
+
   // A box's recorded load covers all that comes down onto it, and is within its limit.
   claim @carried.size == @placements.size and every step, placed in @placements {
     received(@placements, @carried, step) <= @carried[step]
@@ -141,6 +146,7 @@ internal fn Load.add(
   space = Space.at(x, y, z, extent)
   if not space.is_inside(@container) { fail :no_room }
   rests_on = contacts(@placements, space)
+  proof base_is_touched_once(space, @placements.map(placed => placed.space))
   gains = @check_footing(box, space, rests_on)
 
   placed = Placement { id, box, orientation, space, rests_on }
@@ -154,6 +160,16 @@ internal fn Load.add(
 
 // The volume of all the boxes.
 pub fn Load.volume(self) -> i128 {
+  claim result
+    == @placements.sum(placed => placed.space.length * placed.space.width * placed.space.height)
+  claim 0 <= result <= @container.length * @container.width * @container.height
+
+  proof container_is_filled_once(@container, @placements.map(placed => placed.space))
+  prove every placed in @placements {
+    placed.box.length * placed.box.width * placed.box.height
+      == placed.space.length * placed.space.width * placed.space.height
+  }
+
   var total: i128 = 0
   for placed in @placements { total += placed.box.volume() }
   total
