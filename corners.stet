@@ -2,8 +2,10 @@
 // only proposes positions, and Load.add decides.
 
 import ./cargo { Container, Extent, Length }
-import ./load { Contact, contact_area }
-import ./space { Position, Space }
+import ./load {
+  Contact, Load, are_apart, are_on, base_is_touched_once, contact_area, touching_area, are_in_order,
+}
+import ./space { Area, Position, Space }
 
 // Which corners are tried first: those nearest to the back wall, or to the floor.
 pub type Sweep = back_first | floor_first
@@ -17,13 +19,13 @@ data Obstacle { length: Int, width: Int }
 pub type Corner {
   point: Point,
   // The free distance along each axis.
-  length: Int,
-  width: Int,
-  height: Int,
+  length: Position,
+  width: Position,
+  height: Position,
   // The obstacles that lie off those axes. None of them hides another.
   obstacles: List<Obstacle> = [],
   // No box here can have more of its base supported than this.
-  pub readonly footing: Int = 0,
+  pub readonly footing: Area = 0,
 }
 
 pub fn Corner.space_for(self, extent: Extent) -> Space {
@@ -60,6 +62,8 @@ fn Corner.avoid(edit self, space: Space) {
 
 // The space that its free distances span, obstacles included.
 fn Corner.reach(self) -> Space {
+  proved require @narrowest_way() > 0
+
   @space_for(Extent { length: @length, width: @width, height: @height })
 }
 
@@ -76,6 +80,18 @@ pub type Corners {
   filled: List<Space> = [],
   steps_by_top: Map<Int, List<Size>> = Map(),
 }
+  claim every corner in @open { corner.narrowest_way() > 0 }
+  claim are_apart(@filled)
+  claim every _, level in @steps_by_top {
+    every i, step in level {
+      step < @filled.size and every j in 0..i { level[j] < step }
+    }
+  }
+
+// These corners have been told of each box in the load, and of no others.
+pub spec fn Corners.follow(self, load: Load) -> Bool {
+  @container == load.container and @filled == load.placements.map(placed => placed.space)
+}
 
 pub fn Corners.new(container: Container, sweep: Sweep, thinnest: Length) -> Corners {
   var corners = Corners { container, sweep, thinnest }
@@ -85,9 +101,19 @@ pub fn Corners.new(container: Container, sweep: Sweep, thinnest: Length) -> Corn
 
 // Finds what a box would rest on, by looking only at the boxes whose tops are at its level.
 pub fn Corners.contacts(self, space: Space) -> List<Contact> {
+  claim are_on(result, @filled.size)
+
   var found = List<Contact>()
   level = @steps_by_top.get(space.z) else return found
-  for step in level {
+  proof base_is_touched_once(space, level.map(step => @filled[step]))
+  for at, step in level {
+    invariant found.sum(contact => contact.area)
+      == level[..at].sum(done => touching_area(space, @filled[done]))
+    invariant are_in_order(found)
+    invariant every contact in found {
+      contact.step < @filled.size and contact.area > 0 and at > 0 and contact.step <= level[at - 1]
+    }
+
     area = space.area_on(@filled[step])
     if area > 0 { found.push(Contact { step, area }) }
   }
@@ -98,6 +124,9 @@ pub fn Corners.contacts(self, space: Space) -> List<Contact> {
 // Records a box that has been loaded. It makes a corner on its top, and each corner that it covers
 // moves out to its two far sides.
 pub fn Corners.fill(edit self, space: Space) {
+  proved require space.is_inside(@container) and are_apart(@filled + [space])
+  claim @container == old @container and @filled == old @filled + [space]
+
   @steps_by_top.get_or_insert(space.top(), []).push(@filled.size)
   @filled.push(space)
 
@@ -107,7 +136,8 @@ pub fn Corners.fill(edit self, space: Space) {
     if corner.is_covered() {
       covered.push(corner.point)
     } else if corner.point.z == space.top() {
-      corner.footing += corner.reach().area_on(space)
+      reach = corner.reach()
+      corner.footing = min(corner.footing + reach.area_on(space), reach.base_area())
     }
   }
 
@@ -121,6 +151,10 @@ pub fn Corners.fill(edit self, space: Space) {
 
 // Opens a corner at the point, unless there is one already or no box could stand there.
 fn Corners.offer(edit self, point: Point) {
+  proved require point.x <= @container.length
+    and point.y <= @container.width
+    and point.z <= @container.height
+
   rank = @sweep.rank(point)
   at = @open.partition_point(corner => @sweep.rank(corner.point) < rank)
   if @open.get(at) is some(next) and next.point == point { return }

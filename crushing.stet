@@ -7,8 +7,11 @@ part of load
 // factorial, so the common fractions are exact. Others are rounded up, which errs toward safety.
 const grains_per_unit = 3_628_800
 
-// Extra weight for the box at this step of the loading order.
-pub data Share { step: Size, grains: Int }
+const most_grains = heaviest * grains_per_unit
+
+// Extra weight for the box at this step of the loading order. Until it has been compared with that
+// box's limit, it's a sum of any number of parts that were rounded up, so it's an i128.
+pub data Share { step: Size, grains: i128 }
 
 // Returns what each box would gain if this weight were put on these contacts, from the last loaded
 // to the first. It only visits the boxes that the weight reaches.
@@ -19,6 +22,7 @@ fn pass_down(
   weight: Weight,
 ) -> List<Share> fails Reason {
   proved require carried.size == placements.size and rests_downward(placements)
+  proved require are_on(rests_on, placements.size) and every grains in carried { grains >= 0 }
   claim if succeeds {
     every step in 0..placements.size {
       gained(result, step)
@@ -33,12 +37,20 @@ fn pass_down(
     }
   }
 
+  claim if succeeds {
+    every gain in result { gain.step < placements.size and gain.grains >= 0 }
+  }
+
   var gains = List<Share>(), pending = List<Share>()
   divide(edit pending, rests_on, weight * grains_per_unit)
 
   // Weight only moves to earlier steps, so the latest pending box has had all that it will get.
-  while pending.pop() is some(share) {
+  // That also means that there's at most one visit to each box.
+  for visits in 0..placements.size {
     invariant is_rising(pending) and every waiting in pending { waiting.grains >= 0 }
+    invariant all_before(pending, placements.size - visits) and all_before(gains, placements.size)
+    invariant every gain in gains { gain.grains >= 0 }
+    invariant every step: Size { gained(pending, step) <= (gains.size + 1) * most_grains }
     invariant every gain in gains {
       every waiting in pending { waiting.step < gain.step }
     }
@@ -53,14 +65,13 @@ fn pass_down(
         or 0 <= gained(gains, step) <= box.box.max_load * grains_per_unit - carried[step]
     }
 
-    decreases if pending.last() is some(latest) { latest.step + 1 } else { 0 }
-
+    share = pending.pop() else break
     placed = placements[share.step]
     if share.grains > placed.box.max_load * grains_per_unit - carried[share.step] {
       fail :would_crush(placed.id)
     }
 
-    divide(edit pending, placed.rests_on, share.grains)
+    divide(edit pending, placed.rests_on, Int(share.grains))
     gains.push(share)
   }
 
@@ -69,6 +80,9 @@ fn pass_down(
 
 fn divide(edit pending: List<Share>, rests_on: [Contact], grains: Int) {
   proved require is_rising(pending) and grains >= 0 and every share in pending { share.grains >= 0 }
+  proved require are_on(rests_on, Int.max_value()) and grains <= most_grains
+  proved require every step: Size { gained(pending, step) <= 1 << 120 }
+  claim every step: Size { gained(pending, step) <= gained(old pending, step) + grains }
   claim is_rising(pending) and every share in pending { share.grains >= 0 }
   claim every step: Size {
     gained(pending, step) == gained(old pending, step) + handed(rests_on, grains, step)
@@ -91,14 +105,21 @@ fn divide(edit pending: List<Share>, rests_on: [Contact], grains: Int) {
         })
     }
 
-    part = grains.mul_div(contact.area, whole, :ceiling) else panic("a part is at most the whole")
+    invariant every step: Size {
+      gained(pending, step)
+        <= gained(old pending, step)
+          + if at > 0 and step <= rests_on[at - 1].step { grains } else { 0 }
+    }
+
+    part = grains.mul_div(contact.area, whole, :ceiling) else never
     merge(edit pending, Share { step: contact.step, grains: part })
   }
 }
 
 // Keeps the pending shares in order of their steps, with one for each.
 fn merge(edit pending: List<Share>, share: Share) {
-  proved require is_rising(pending)
+  proved require is_rising(pending) and every waiting in pending { waiting.grains >= 0 }
+  proved require share.grains >= 0 and gained(pending, share.step) + share.grains <= 1 << 121
   claim is_rising(pending)
   claim every bound: Size {
     if all_before(old pending, bound) and share.step < bound { all_before(pending, bound) }
@@ -112,6 +133,7 @@ fn merge(edit pending: List<Share>, share: Share) {
   var at = pending.size
   while at > 0 and pending[at - 1].step > share.step { at -= 1 }
   if at > 0 and pending[at - 1].step == share.step {
+    proof share_is_gained(pending, at - 1)
     pending[at - 1].grains += share.grains
   } else {
     pending.insert(at, share)
@@ -119,10 +141,18 @@ fn merge(edit pending: List<Share>, share: Share) {
 }
 
 fn take_on(edit carried: List<Int>, gains: [Share]) {
+  proved require every gain in gains { gain.step < carried.size and gain.grains >= 0 }
+  proved require every step, grains in carried {
+    grains >= 0 and grains + gained(gains, step) <= most_grains
+  }
+
   claim carried.size == old carried.size
   claim every step in 0..carried.size { carried[step] == (old carried)[step] + gained(gains, step) }
 
-  for gain in gains { carried[gain.step] += gain.grains }
+  for at, gain in gains {
+    proof share_is_gained(gains, at)
+    carried[gain.step] += Int(gain.grains)
+  }
 }
 
 // The weight on top of the box at this step of the loading order, to the nearest unit.

@@ -38,7 +38,7 @@ pub fn Strategy.rank(self, box: Box) -> (i128, Int, i128) {
 
 // Puts as many of the waiting boxes as it can into an empty load, offering them in order.
 pub fn fill(take load: Load, sweep: Sweep, boxes: [Box], waiting: [Size]) -> Filling {
-  proved require load.placements.is_empty()
+  proved require load.placements.is_empty() and every id in waiting { id < boxes.size }
   claim result.load.has_terms_of(old load) and result.load.draws_from(boxes)
   claim every id: Size {
     result.load.times_placed(id) + times_left(result.leftovers, id) == waiting.count(it => it == id)
@@ -57,10 +57,11 @@ pub fn fill(take load: Load, sweep: Sweep, boxes: [Box], waiting: [Size]) -> Fil
       load.times_placed(id) + queue.count(it => it == id) == waiting.count(it => it == id)
     }
 
+    invariant corners.follow(load) and every id in queue { id < boxes.size }
     decreases queue.size
 
     leftovers = offer_each(edit load, edit corners, boxes, queue)
-    if leftovers.size == queue.size { return Filling { load, leftovers } }
+    if leftovers.size >= queue.size { return Filling { load, leftovers } }
     queue = leftovers.map(leftover => leftover.id)
   }
 }
@@ -71,7 +72,9 @@ fn offer_each(
   boxes: [Box],
   queue: [Size],
 ) -> List<Leftover> {
-  proved require load.draws_from(boxes)
+  proved require load.draws_from(boxes) and corners.follow(load)
+  proved require every id in queue { id < boxes.size }
+  claim corners.follow(load) and every leftover in result { leftover.id < boxes.size }
   claim load.has_terms_of(old load) and load.draws_from(boxes) and result.size <= queue.size
   claim every id: Size {
     load.times_placed(id) + times_left(result, id)
@@ -80,7 +83,8 @@ fn offer_each(
 
   var leftovers = List<Leftover>()
   for index, id in queue {
-    invariant load.has_terms_of(old load) and load.draws_from(boxes)
+    invariant load.has_terms_of(old load) and load.draws_from(boxes) and corners.follow(load)
+    invariant leftovers.size <= index and every leftover in leftovers { leftover.id < boxes.size }
     invariant every other: Size {
       load.times_placed(other) + times_left(leftovers, other)
         == (old load).times_placed(other) + queue[..index].count(it => it == other)
@@ -103,12 +107,16 @@ fn offer_each(
 }
 
 fn place(edit load: Load, edit corners: Corners, id: Size, box: Box) fails Reason {
+  proved require corners.follow(load)
+  claim corners.follow(load)
+
   (orientation, space) = find_spot(load, corners, box)
   corners.fill(load.add(id, box, orientation, space.x, space.y))
 }
 
 // Finds the first corner that can take the box, and the orientation that suits that corner best.
 fn find_spot(load: Load, corners: Corners, box: Box) -> (Orientation, Space) fails Reason {
+  proved require corners.follow(load)
   claim if succeeds { box.orientations.has(result.0) }
 
   if not box.fits_inside(load.container) { fail :too_large }

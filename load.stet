@@ -3,7 +3,7 @@
 
 part crushing, rules, proofs/gains, proofs/room
 
-import ./cargo { Box, Container, Orientation, Percent, Weight }
+import ./cargo { Box, Container, Orientation, Percent, Weight, heaviest, longest }
 import ./space { Area, Position, Space }
 
 // Why a box wasn't placed. A box's id is its position in the list that the caller gave.
@@ -136,6 +136,7 @@ internal fn Load.add(
       and @placements == old @placements + [placed]
       and placed.id == id
       and placed.box == box
+      and placed.space == result
   } else {
     @placements == old @placements
   }
@@ -192,6 +193,8 @@ internal fn Load.check_footing(
   space: Space,
   rests_on: [Contact],
 ) -> ignorable List<Share> fails Reason {
+  proved require are_on(rests_on, @placements.size)
+
   if not @is_supported(space, contact_area(rests_on)) { fail :unsupported }
   for contact in rests_on {
     below = @placements[contact.step]
@@ -202,6 +205,7 @@ internal fn Load.check_footing(
 }
 
 fn landing_height(placements: [Placement], column: Space) -> Position {
+  proved require every placed in placements { placed.space.z + placed.space.height <= longest }
   claim every placed in placements {
     if overlap_from_above(placed.space, column) { placed.space.z + placed.space.height <= result }
   }
@@ -228,4 +232,8 @@ fn contacts(placements: [Placement], space: Space) -> List<Contact> {
   found
 }
 
-internal fn contact_area(rests_on: [Contact]) -> Int { rests_on.sum(contact => contact.area) }
+internal fn contact_area(rests_on: [Contact]) -> Area {
+  proved require rests_on.sum(contact => contact.area) <= longest * longest
+
+  rests_on.sum(contact => contact.area)
+}

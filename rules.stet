@@ -25,7 +25,7 @@ spec fn sits_on(upper: Space, lower: Space) -> Bool {
   overlap_from_above(upper, lower) and lower.z + lower.height == upper.z
 }
 
-spec fn touching_area(upper: Space, lower: Space) -> Int {
+internal spec fn touching_area(upper: Space, lower: Space) -> Int {
   if not sits_on(upper, lower) { return 0 }
   overlap(upper.x, upper.length, lower.x, lower.length)
     * overlap(upper.y, upper.width, lower.y, lower.width)

@@ -3,6 +3,7 @@
 
 pub module
 
+must not panic
 must terminate
 
 import ./cargo
@@ -78,11 +79,31 @@ pub fn pack(boxes: [Box], containers: [Container], min_support: Percent = 75) ->
   best
 }
 
+const largest_volume: i128 = i128(cargo.longest) * cargo.longest * cargo.longest
+
 // A plan is better if it places more volume, or the same volume in fewer containers.
-fn Plan.merit(self) -> (i128, Int) {
-  var volume: i128 = 0
-  for load in @loads { volume += load.volume() }
-  (volume, -@loads.size)
+// Enough containers would overflow even an i128, so the volume is in whole units of the largest
+// possible container, and a remainder.
+fn Plan.merit(self) -> (Int, i128, Int) {
+  claim result.0 * largest_volume + result.1 == @loads.sum(
+    load => load.placements.sum(
+      placed => placed.space.length * placed.space.width * placed.space.height
+    )
+  )
+  claim 0 <= result.1 < largest_volume
+
+  var wholes = 0, remainder: i128 = 0
+  for index, load in @loads {
+    invariant 0 <= wholes <= index and 0 <= remainder < largest_volume
+
+    remainder += load.volume()
+    if remainder >= largest_volume {
+      remainder -= largest_volume
+      wholes += 1
+    }
+  }
+
+  (wholes, remainder, -@loads.size)
 }
 
 fn pack_by(
@@ -100,6 +121,7 @@ fn pack_by(
   var reasons = List.filled(boxes.size, Reason.no_container)
   for container_id, container in containers {
     invariant are_as_given(used, boxes, containers, min_support)
+    invariant every id in waiting { id < boxes.size }
     invariant every load in used { load.container_id < container_id }
     invariant every id: Size {
       used.sum(load => load.times_placed(id)) + waiting.count(it => it == id)

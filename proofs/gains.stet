@@ -27,10 +27,26 @@ spec fn all_before(shares: [Share], step: Int) -> Bool {
   every share in shares { share.step < step }
 }
 
-spec fn rests_downward(placements: [Placement]) -> Bool {
-  every step, placed in placements {
-    every contact in placed.rests_on { contact.step < step }
+// These could be the contacts of a box that's loaded at this step.
+internal spec fn are_on(rests_on: [Contact], step: Int) -> Bool {
+  (every contact in rests_on { contact.step < step and contact.area > 0 })
+    and are_in_order(rests_on)
+    and rests_on.sum(contact => contact.area) <= longest * longest
+}
+
+internal spec fn are_in_order(rests_on: [Contact]) -> Bool {
+  every i in 0..rests_on.size {
+    every j in 0..i { rests_on[j].step < rests_on[i].step }
   }
+}
+
+spec fn rests_downward(placements: [Placement]) -> Bool {
+  every step, placed in placements { are_on(placed.rests_on, step) }
+}
+
+proof fn share_is_gained(shares: [Share], at: Int) {
+  require 0 <= at < shares.size, every share in shares { share.grains >= 0 }
+  claim shares[at].grains <= gained(shares, shares[at].step)
 }
 
 // Rounding up twice never hands down less than rounding up once.
