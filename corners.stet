@@ -73,7 +73,7 @@ pub type Corners {
   container: Container,
   sweep: Sweep,
   // The shortest side of any box. A corner with less room than this is closed.
-  thinnest: Length,
+  pub readonly thinnest: Length,
   // These are in the order of the sweep.
   pub readonly open: List<Corner> = [],
   // These are in the order of loading.
@@ -88,12 +88,28 @@ pub type Corners {
     }
   }
 
+// The only corner is at (0, 0, 0) and has the whole container, unless that's too thin for any box.
+spec fn Corners.are_fresh(self) -> Bool {
+  if min(@container.length, min(@container.width, @container.height)) < @thinnest { return true }
+  @open.size == 1
+    and @open[0].point == Point { x: 0, y: 0, z: 0 }
+    and @open[0].length == @container.length
+    and @open[0].width == @container.width
+    and @open[0].height == @container.height
+    and @open[0].obstacles.is_empty()
+}
+
 // These corners have been told of each box in the load, and of no others.
 pub spec fn Corners.follow(self, load: Load) -> Bool {
-  @container == load.container and @filled == load.placements.map(placed => placed.space)
+  @container == load.container
+    and @filled == load.placements.map(placed => placed.space)
+    and (not @filled.is_empty() or @are_fresh())
 }
 
 pub fn Corners.new(container: Container, sweep: Sweep, thinnest: Length) -> Corners {
+  claim result.container == container and result.thinnest == thinnest
+  claim result.filled.is_empty() and result.are_fresh()
+
   var corners = Corners { container, sweep, thinnest }
   corners.offer(Point { x: 0, y: 0, z: 0 })
   corners
@@ -126,6 +142,7 @@ pub fn Corners.contacts(self, space: Space) -> List<Contact> {
 pub fn Corners.fill(edit self, space: Space) {
   proved require space.is_inside(@container) and are_apart(@filled + [space])
   claim @container == old @container and @filled == old @filled + [space]
+  claim @thinnest == old @thinnest
 
   @steps_by_top.get_or_insert(space.top(), []).push(@filled.size)
   @filled.push(space)

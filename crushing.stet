@@ -22,7 +22,10 @@ fn pass_down(
   weight: Weight,
 ) -> List<Share> fails Reason {
   proved require carried.size == placements.size and rests_downward(placements)
-  proved require are_on(rests_on, placements.size) and every grains in carried { grains >= 0 }
+  proved require are_on(rests_on, placements.size) and every step, placed in placements {
+    0 <= carried[step] <= placed.box.max_load * grains_per_unit
+  }
+
   claim if succeeds {
     every step in 0..placements.size {
       gained(result, step)
@@ -41,6 +44,10 @@ fn pass_down(
     every gain in result { gain.step < placements.size and gain.grains >= 0 }
   }
 
+  claim if fails reason {
+    reason is :would_crush(id) and weight > 0 and any placed in placements { placed.id == id }
+  }
+
   var gains = List<Share>(), pending = List<Share>()
   divide(edit pending, rests_on, weight * grains_per_unit)
 
@@ -50,6 +57,10 @@ fn pass_down(
     invariant is_rising(pending) and every waiting in pending { waiting.grains >= 0 }
     invariant all_before(pending, placements.size - visits) and all_before(gains, placements.size)
     invariant every gain in gains { gain.grains >= 0 }
+    invariant if weight == 0 {
+      every waiting in pending { waiting.grains == 0 }
+    }
+
     invariant every step: Size { gained(pending, step) <= (gains.size + 1) * most_grains }
     invariant every gain in gains {
       every waiting in pending { waiting.step < gain.step }

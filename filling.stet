@@ -2,12 +2,23 @@
 
 import ./cargo { Box, Orientation }
 import ./corners { Corners, Sweep }
-import ./load { Load, Reason, closer }
+import ./load { Load, Reason, closer, fits_as, is_small_enough }
 import ./space { Space }
 
 pub data Leftover { id: Size, reason: Reason }
 
 pub spec fn times_left(leftovers: [Leftover], id: Int) -> Int { leftovers.count(it => it.id == id) }
+
+pub spec fn are_explained(leftovers: [Leftover], boxes: [Box], load: Load) -> Bool {
+  every it in leftovers {
+    it.id < boxes.size and load.explains(boxes[it.id], it.reason)
+  }
+}
+
+// No corner that this box could use has been closed for being too thin.
+spec fn is_offerable(id: Size, boxes: [Box], corners: Corners) -> Bool {
+  id < boxes.size and corners.thinnest <= boxes[id].thinnest_side()
+}
 
 pub data Filling { load: Load, leftovers: List<Leftover> }
 
@@ -44,6 +55,8 @@ pub fn fill(take load: Load, sweep: Sweep, boxes: [Box], waiting: [Size]) -> Fil
     result.load.times_placed(id) + times_left(result.leftovers, id) == waiting.count(it => it == id)
   }
 
+  claim are_explained(result.leftovers, boxes, result.load)
+
   thinnest = waiting.map(id => boxes[id].thinnest_side()).min()
     else return Filling { load, leftovers: [] }
 
@@ -57,7 +70,7 @@ pub fn fill(take load: Load, sweep: Sweep, boxes: [Box], waiting: [Size]) -> Fil
       load.times_placed(id) + queue.count(it => it == id) == waiting.count(it => it == id)
     }
 
-    invariant corners.follow(load) and every id in queue { id < boxes.size }
+    invariant corners.follow(load) and every id in queue { is_offerable(id, boxes, corners) }
     decreases queue.size
 
     leftovers = offer_each(edit load, edit corners, boxes, queue)
@@ -73,8 +86,12 @@ fn offer_each(
   queue: [Size],
 ) -> List<Leftover> {
   proved require load.draws_from(boxes) and corners.follow(load)
-  proved require every id in queue { id < boxes.size }
-  claim corners.follow(load) and every leftover in result { leftover.id < boxes.size }
+  proved require every id in queue { is_offerable(id, boxes, corners) }
+  claim corners.follow(load) and corners.thinnest == old corners.thinnest
+  claim every leftover in result { is_offerable(leftover.id, boxes, corners) }
+
+  // If nothing was placed, each reason is about the load as it is now.
+  claim if result.size == queue.size { are_explained(result, boxes, load) }
   claim load.has_terms_of(old load) and load.draws_from(boxes) and result.size <= queue.size
   claim every id: Size {
     load.times_placed(id) + times_left(result, id)
@@ -84,7 +101,9 @@ fn offer_each(
   var leftovers = List<Leftover>()
   for index, id in queue {
     invariant load.has_terms_of(old load) and load.draws_from(boxes) and corners.follow(load)
-    invariant leftovers.size <= index and every leftover in leftovers { leftover.id < boxes.size }
+    invariant leftovers.size <= index and corners.thinnest == old corners.thinnest
+    invariant every leftover in leftovers { is_offerable(leftover.id, boxes, corners) }
+    invariant if leftovers.size == index { are_explained(leftovers, boxes, load) }
     invariant every other: Size {
       load.times_placed(other) + times_left(leftovers, other)
         == (old load).times_placed(other) + queue[..index].count(it => it == other)
@@ -107,8 +126,9 @@ fn offer_each(
 }
 
 fn place(edit load: Load, edit corners: Corners, id: Size, box: Box) fails Reason {
-  proved require corners.follow(load)
-  claim corners.follow(load)
+  proved require corners.follow(load) and corners.thinnest <= box.thinnest_side()
+  claim corners.follow(load) and corners.thinnest == old corners.thinnest
+  claim if fails reason { load == old load and load.explains(box, reason) }
 
   (orientation, space) = find_spot(load, corners, box)
   corners.fill(load.add(id, box, orientation, space.x, space.y))
@@ -116,18 +136,38 @@ fn place(edit load: Load, edit corners: Corners, id: Size, box: Box) fails Reaso
 
 // Finds the first corner that can take the box, and the orientation that suits that corner best.
 fn find_spot(load: Load, corners: Corners, box: Box) -> (Orientation, Space) fails Reason {
-  proved require corners.follow(load)
-  claim if succeeds { box.orientations.has(result.0) }
+  proved require corners.follow(load) and corners.thinnest <= box.thinnest_side()
+  claim if succeeds {
+    box.orientations.has(result.0) and is_small_enough(box, load.container)
+  }
+
+  claim if succeeds and load.placements.is_empty() {
+    result.1.x == 0 and result.1.y == 0 and fits_as(box, result.0, load.container)
+  }
+
+  claim if fails reason { load.explains(box, reason) }
 
   if not box.fits_inside(load.container) { fail :too_large }
   if not load.can_take_weight(box) { fail :too_heavy }
 
   thinnest = box.thinnest_side()
   var reason = Reason.no_room
-  for corner in corners.open {
+  for tried, corner in corners.open {
+    invariant if load.placements.is_empty() { tried == 0 } else { load.is_in_the_way(box, reason) }
+
     if corner.narrowest_way() < thinnest { continue }
     var best: (Orientation, Space)? = none, best_capacity: i128 = 0
-    for orientation in box.orientations {
+    for at, orientation in box.orientations {
+      invariant load.placements.is_empty() or load.is_in_the_way(box, reason)
+      invariant if best is some(spot) { box.orientations.has(spot.0) }
+      invariant if load.placements.is_empty() {
+        if best is some(spot) {
+          spot.1.x == 0 and spot.1.y == 0 and fits_as(box, spot.0, load.container)
+        } else {
+          every done in box.orientations[..at] { not fits_as(box, done, load.container) }
+        }
+      }
+
       extent = box.extent(orientation)
       if not corner.has_room(extent) { continue }
       if best is not none and corner.capacity(extent) <= best_capacity { continue }

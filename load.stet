@@ -138,7 +138,18 @@ internal fn Load.add(
       and placed.box == box
       and placed.space == result
   } else {
-    @placements == old @placements
+    self == old self
+  }
+
+  // The first box is always taken, if it fits and is put in the first corner.
+  claim if fails reason {
+    if @weight + box.weight > @container.max_weight {
+      reason is :too_heavy
+    } else {
+      @is_in_the_way(box, reason)
+        or (@placements.is_empty()
+          and not (x == 0 and y == 0 and fits_as(box, orientation, @container)))
+    }
   }
 
   if not @can_take_weight(box) { fail :too_heavy }
@@ -194,6 +205,9 @@ internal fn Load.check_footing(
   rests_on: [Contact],
 ) -> ignorable List<Share> fails Reason {
   proved require are_on(rests_on, @placements.size)
+  claim if fails reason {
+    @is_in_the_way(box, reason) or (@placements.is_empty() and space.z > 0)
+  }
 
   if not @is_supported(space, contact_area(rests_on)) { fail :unsupported }
   for contact in rests_on {

@@ -37,8 +37,8 @@ spec fn is_within(space: Space, container: Container) -> Bool {
     and space.z + space.height <= container.height
 }
 
-// The space has the box's own sizes, arranged in one of the ways that the box allows.
-spec fn is_oriented(box: Box, orientation: Orientation, space: Space) -> Bool {
+// The box's sizes along x, y and z.
+spec fn arranged(box: Box, orientation: Orientation) -> (Int, Int, Int) {
   (along, across, up) = match orientation {
     :upright | :upright_turned => (box.length, box.width, box.height)
     :on_side | :on_side_turned => (box.length, box.height, box.width)
@@ -46,10 +46,25 @@ spec fn is_oriented(box: Box, orientation: Orientation, space: Space) -> Bool {
   }
 
   is_turned = orientation is :upright_turned | :on_side_turned | :on_end_turned
+  if is_turned { (across, along, up) } else { (along, across, up) }
+}
+
+// The space has the box's own sizes, arranged in one of the ways that the box allows.
+spec fn is_oriented(box: Box, orientation: Orientation, space: Space) -> Bool {
+  (length, width, height) = arranged(box, orientation)
   box.orientations.has(orientation)
-    and space.height == up
-    and space.length == (if is_turned { across } else { along })
-    and space.width == (if is_turned { along } else { across })
+    and space.length == length
+    and space.width == width
+    and space.height == height
+}
+
+internal spec fn fits_as(box: Box, orientation: Orientation, container: Container) -> Bool {
+  (length, width, height) = arranged(box, orientation)
+  length <= container.length and width <= container.width and height <= container.height
+}
+
+internal spec fn is_small_enough(box: Box, container: Container) -> Bool {
+  any orientation in box.orientations { fits_as(box, orientation, container) }
 }
 
 spec fn is_held_up(space: Space, earlier: [Placement], percent: Int) -> Bool {
@@ -96,6 +111,24 @@ spec fn received(placements: [Placement], carried: [Int], step: Int) -> Int {
     own = placements[above].box.weight * grains_per_unit
     handed(placements[above].rests_on, own + (carried.get(above) else 0), step)
   })
+}
+
+// The reason blames the boxes in this load, and any box that it names could be to blame.
+internal spec fn Load.is_in_the_way(self, box: Box, reason: Reason) -> Bool {
+  match reason {
+    :no_container | :too_large | :too_heavy => false
+    :no_room | :unsupported => not @placements.is_empty()
+    :would_block(id) => any placed in @placements { placed.id == id and placed.box.stop < box.stop }
+    :would_crush(id) => box.weight > 0 and any placed in @placements { placed.id == id }
+  }
+}
+
+// The reason is a fair one for keeping the box out of this load. An empty load has none for a box
+// that's small and light enough.
+internal spec fn Load.explains(self, box: Box, reason: Reason) -> Bool {
+  if not is_small_enough(box, @container) { return reason is :too_large }
+  if @weight + box.weight > @container.max_weight { return reason is :too_heavy }
+  @is_in_the_way(box, reason)
 }
 
 internal spec fn Load.has_terms_of(self, other: Load) -> Bool {
