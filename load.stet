@@ -40,7 +40,7 @@ internal fn closer(first: Reason, second: Reason) -> Reason {
   if checks_passed(second) > checks_passed(first) { second } else { first }
 }
 
-table checks_passed(reason: Reason) -> Int {
+internal table checks_passed(reason: Reason) -> Int {
   :no_container   => 0
   :too_large      => 1
   :too_heavy      => 2

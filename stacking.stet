@@ -6,9 +6,11 @@ pub module
 must not panic
 must terminate
 
+part proofs/reasons
+
 import ./cargo
 import ./filling { Strategy, times_left }
-import ./load as loads
+import ./load as loads { checks_passed, is_small_enough }
 import ./space
 
 pub type Length = cargo.Length
@@ -62,12 +64,54 @@ pub spec fn are_as_given(
   }
 }
 
+// Whether this container, with what it has been given, is large enough and has the weight to spare.
+pub spec fn could_take(box: Box, used: [Load], containers: [Container], id: Int) -> Bool {
+  0 <= id < containers.size
+    and is_small_enough(box, containers[id])
+    and box.weight <= containers[id].max_weight
+    and every load in used {
+      if load.container_id == id { load.weight + box.weight <= containers[id].max_weight }
+    }
+}
+
+// A box isn't left over while a container that could take it stays empty, and its reason is true of
+// the finished loads. The cases exclude each other, so each also says when its reasons are given.
+pub spec fn is_left_fairly(
+  box: Box,
+  reason: Reason,
+  used: [Load],
+  containers: [Container],
+) -> Bool {
+  fits_one = any container in containers { is_small_enough(box, container) }
+  (every id in 0..containers.size {
+    if could_take(box, used, containers, id) {
+      any load in used { load.container_id == id }
+    }
+  })
+    and match reason {
+      :no_container => containers.is_empty()
+      :too_large => not containers.is_empty() and not fits_one
+      :too_heavy => fits_one
+        and every id in 0..containers.size { not could_take(box, used, containers, id) }
+      :no_room | :unsupported | :would_block(_) | :would_crush(_) => any load in used {
+        could_take(box, used, containers, load.container_id) and load.is_in_the_way(box, reason)
+      }
+    }
+}
+
+pub spec fn Plan.leaves_fairly(self, boxes: [Box], containers: [Container]) -> Bool {
+  every it in @leftovers {
+    it.id < boxes.size and is_left_fairly(boxes[it.id], it.reason, @loads, containers)
+  }
+}
+
 // Fills each container in turn with the boxes that are still waiting. A box that isn't on the floor
 // gets at least min_support percent of its base supported. The plan names each box and container by
 // its position in these lists.
 pub fn pack(boxes: [Box], containers: [Container], min_support: Percent = 75) -> Plan {
   claim result.accounts_for(boxes)
   claim are_as_given(result.loads, boxes, containers, min_support)
+  claim result.leaves_fairly(boxes, containers)
 
   var best = pack_by(Strategy.all[0], boxes, containers, min_support)
   for strategy in Strategy.all[1..] {
@@ -114,6 +158,7 @@ fn pack_by(
 ) -> Plan {
   claim result.accounts_for(boxes)
   claim are_as_given(result.loads, boxes, containers, min_support)
+  claim result.leaves_fairly(boxes, containers)
 
   var used = List<Load>()
   var waiting: List<Size> = List.filled_by(boxes.size, id => id)
@@ -121,7 +166,10 @@ fn pack_by(
   var reasons = List.filled(boxes.size, Reason.no_container)
   for container_id, container in containers {
     invariant are_as_given(used, boxes, containers, min_support)
-    invariant every id in waiting { id < boxes.size }
+    invariant reasons.size == boxes.size and every id in waiting {
+      id < boxes.size and is_left_fairly(boxes[id], reasons[id], used, containers[..container_id])
+    }
+
     invariant every load in used { load.container_id < container_id }
     invariant every id: Size {
       used.sum(load => load.times_placed(id)) + waiting.count(it => it == id)
@@ -130,8 +178,27 @@ fn pack_by(
 
     empty = Load.empty(container_id, container, min_support)
     filled = filling.fill(empty, strategy.sweep, boxes, waiting)
-    for leftover in filled.leftovers {
-      reasons[leftover.id] = loads.closer(reasons[leftover.id], leftover.reason)
+    spec before = reasons
+    keep_closer(edit reasons, filled.leftovers)
+    prove every it in filled.leftovers {
+      is_left_fairly(
+        boxes[it.id],
+        reasons[it.id],
+        with_load(used, filled.load),
+        containers[..container_id + 1],
+      )
+    } by {
+      prove waiting.count(id => id == it.id) > 0
+      prove containers[..container_id + 1] == containers[..container_id] + [container]
+      one_more_refusal(
+        boxes[it.id],
+        used,
+        containers[..container_id],
+        filled.load,
+        before[it.id],
+        reasons[it.id],
+        it.reason,
+      )
     }
 
     waiting = filled.leftovers.map(leftover => leftover.id)
@@ -140,4 +207,17 @@ fn pack_by(
 
   waiting.sort()
   Plan { loads: used, leftovers: waiting.map(id => Leftover { id, reason: reasons[id] }) }
+}
+
+fn keep_closer(edit reasons: List<Reason>, leftovers: [Leftover]) {
+  proved require every it in leftovers { it.id < reasons.size }
+  claim reasons.size == old reasons.size
+  claim every it in leftovers { checks_passed(reasons[it.id]) >= checks_passed(it.reason) }
+  claim every id, reason in reasons {
+    checks_passed(reason) >= checks_passed((old reasons)[id])
+      and (reason == (old reasons)[id]
+        or any it in leftovers { it.id == id and it.reason == reason })
+  }
+
+  for it in leftovers { reasons[it.id] = loads.closer(reasons[it.id], it.reason) }
 }
