@@ -171,5 +171,8 @@ pub fn Load.weight_on(self, step: Size) -> Weight {
   require step < @placements.size
   claim result <= @placements[step].box.max_load
 
+  // It's never more than half a unit below the weight that comes down onto the box.
+  claim received(@placements, @carried, step) <= result * grains_per_unit + grains_per_unit / 2
+
   (@carried[step] + grains_per_unit / 2) / grains_per_unit
 }

@@ -1,4 +1,4 @@
-import ./cargo { Length, heaviest, longest }
+import ./cargo { Length, any_side_up, heaviest, longest }
 
 fn empty_van(min_support: Percent = 75) -> Load {
   Load.empty(0, Container { length: 20, width: 1, height: 4, max_weight: 100 }, min_support)
@@ -146,4 +146,32 @@ test "a box that breaks several rules is refused for the first" {
   expect load.lower(Box { ..late, weight: 1 }, 0) fails :unsupported
   expect load.lower(Box { ..plank(2), stop: 2 }, 0) fails :would_block(10)
   expect load.lower(plank(2), 0) fails :would_crush(10)
+}
+
+test "elevenths are rounded up, so a box that they'd bring just to its limit isn't loaded" {
+  for (posts, is_taken) in [(10, true), (11, false)] {
+    var load = empty_van()
+    load.lower(Box { ..plank(posts), max_load: 1 }, 0)
+    for x in 0..posts { load.lower(plank(1, weight: 0), x) }
+    if is_taken {
+      expect load.lower(plank(posts), 0) == 2
+    } else {
+      expect load.lower(plank(posts), 0) fails :would_crush(10)
+    }
+  }
+}
+
+test "a box's limit is the same on any side, and leaves out its own weight" {
+  var load = empty_van()
+  cube = Box { ..plank(1, weight: 50), max_load: 3, orientations: any_side_up }
+  _ = load.add(10, cube, each(Orientation.all), 0, 0)
+  expect load.lower(plank(1, weight: 4), 0) fails :would_crush(10)
+  expect load.lower(plank(1, weight: 3), 0) == 1
+}
+
+test "a box may hang over one that leaves earlier, if there's a gap" {
+  var load = empty_van()
+  load.lower(Box { ..plank(3), height: 2, stop: 2 }, 0)
+  load.lower(plank(1), 3)
+  expect load.lower(Box { ..plank(4), stop: 2 }, 0) == 2
 }
