@@ -13,8 +13,11 @@ pub fn audit_reasons(plan: Plan, boxes: [Box], containers: [Container], min_supp
     var site = Site { container, min_support, thinnest: thinnest else 1 }
     site.open((0, 0, 0))
     for placed in placements { site.add(placed) }
-    sites.push(site)
     waiting.retain(it => not placements.any(placed => placed.id == it))
+
+    // A box only goes on to a later container if this one has no place for it.
+    for it in waiting { expect not site.refusals(boxes[it]).is_empty() }
+    sites.push(site)
   }
 
   for leftover in plan.leftovers {
