@@ -116,6 +116,7 @@ fn divide(edit pending: List<Share>, rests_on: [Contact], grains: Int) {
         })
     }
 
+    // The contacts are in order, so no box gets more than one part.
     invariant every step: Size {
       gained(pending, step)
         <= gained(old pending, step)

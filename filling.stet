@@ -70,7 +70,6 @@ pub fn fill(take load: Load, sweep: Sweep, boxes: [Box], waiting: [Size]) -> Fil
       load.times_placed(id) + queue.count(it => it == id) == waiting.count(it => it == id)
     }
 
-    invariant corners.follow(load) and every id in queue { is_offerable(id, boxes, corners) }
     decreases queue.size
 
     leftovers = offer_each(edit load, edit corners, boxes, queue)
@@ -101,8 +100,6 @@ fn offer_each(
   var leftovers = List<Leftover>()
   for index, id in queue {
     invariant load.has_terms_of(old load) and load.draws_from(boxes) and corners.follow(load)
-    invariant leftovers.size <= index and corners.thinnest == old corners.thinnest
-    invariant every leftover in leftovers { is_offerable(leftover.id, boxes, corners) }
     invariant if leftovers.size == index { are_explained(leftovers, boxes, load) }
     invariant every other: Size {
       load.times_placed(other) + times_left(leftovers, other)

@@ -137,9 +137,7 @@ fn Plan.merit(self) -> (Int, i128, Int) {
   claim 0 <= result.1 < largest_volume
 
   var wholes = 0, remainder: i128 = 0
-  for index, load in @loads {
-    invariant 0 <= wholes <= index and 0 <= remainder < largest_volume
-
+  for load in @loads {
     remainder += load.volume()
     if remainder >= largest_volume {
       remainder -= largest_volume
@@ -165,7 +163,6 @@ fn pack_by(
   waiting.sort_by(id => strategy.rank(boxes[id]))
   var reasons = List.filled(boxes.size, Reason.no_container)
   for container_id, container in containers {
-    invariant are_as_given(used, boxes, containers, min_support)
     invariant reasons.size == boxes.size and every id in waiting {
       id < boxes.size and is_left_fairly(boxes[id], reasons[id], used, containers[..container_id])
     }
@@ -189,7 +186,6 @@ fn pack_by(
       )
     } by {
       prove waiting.count(id => id == it.id) > 0
-      prove containers[..container_id + 1] == containers[..container_id] + [container]
       one_more_refusal(
         boxes[it.id],
         used,

@@ -126,12 +126,4 @@ proof fn new_box_is_borne(
   } by {
     all_gains(placements, before, after, gains, step)
   }
-
-  prove every above in 0..placements.size {
-    handed(
-      placements[above].rests_on,
-      placements[above].box.weight * grains_per_unit + after[above],
-      placements.size,
-    ) == 0
-  }
 }

@@ -77,6 +77,8 @@ internal proof fn base_is_touched_once(upper: Space, spaces: [Space]) {
   }
 
   region_is_filled_once(spaces, layer)
+
+  // Wherever a space touches the base, it fills the layer just under it.
   prove every lower in spaces { touching_area(upper, lower) <= volume_in(layer, lower) }
 }
 
@@ -95,7 +97,4 @@ proof fn container_is_filled_once(container: Container, spaces: [Space]) {
   }
 
   region_is_filled_once(spaces, inside)
-  prove every space in spaces {
-    volume_in(inside, space) == space.length * space.width * space.height
-  }
 }
