@@ -3,6 +3,7 @@
 
 pub module
 
+// A panic or a hang here would be the caller's too, so a release has to rule both out.
 must not panic
 must terminate
 
@@ -99,8 +100,9 @@ pub spec fn is_left_fairly(
     }
 }
 
+// Listing an empty load doesn't count as using its container.
 pub spec fn Plan.leaves_fairly(self, boxes: [Box], containers: [Container]) -> Bool {
-  every it in @leftovers {
+  (every load in @loads { not load.placements.is_empty() }) and every it in @leftovers {
     it.id < boxes.size and is_left_fairly(boxes[it.id], it.reason, @loads, containers)
   }
 }
@@ -205,6 +207,7 @@ fn pack_by(
   Plan { loads: used, leftovers: waiting.map(id => Leftover { id, reason: reasons[id] }) }
 }
 
+// Each leftover keeps the reason from whichever container it has come closest in.
 fn keep_closer(edit reasons: List<Reason>, leftovers: [Leftover]) {
   proved require every it in leftovers { it.id < reasons.size }
   claim reasons.size == old reasons.size
