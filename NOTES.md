@@ -12,6 +12,8 @@
 4. A box is loaded after everything beneath it.
 5. A box never sits on one that must leave earlier.
 6. No box is lost or packed twice: each is either placed or left over with a reason.
+7. No box is left over while a container that could take it stays empty.
+8. `pack` returns a plan for any input that its types allow.
 
 ## Other rules
 - The same input always gives the same plan. Boxes that tie are offered in the caller's order.

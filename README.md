@@ -64,15 +64,32 @@ Each of `plan.leftovers` has an `id` and a `reason`. The checks come in this ord
 The search is greedy, and keeps the best of four strategies. So **a box may be left over even though a cleverer arrangement would hold it.** A box's weight, and all that it carries, goes to the boxes under it in proportion to the area that touches each. Toppling, sliding and access from a door aren't modeled.
 
 ## What's proved
-For every plan that `pack` returns:
+`pack` always returns, and never panics, for any input that its types allow. That leaves out running out of memory, and says nothing about how long it takes.
+
+For every plan:
 - Each box is inside its container, in an orientation that it allows, and no two intersect.
 - Each rests on the floor, or on at least the required share of its base.
 - No box carries more than its limit, with weight passed down as above. No container does either.
 - Each box is loaded after everything beneath it, and never sits on one that leaves earlier.
-- Each box is placed once or left over once, and no container is used twice.
+- Each box is placed once or left over once, and no container is used twice or listed with nothing in it.
+- No box is left over while a container that's large enough for it, and allows its weight, stays empty.
+- A leftover's reason is `:no_container`, `:too_large` or `:too_heavy` exactly when the table above says so, going by the finished loads.
+- For the other four reasons, some container that's in use is large enough and has the weight to spare. A box that the reason names is in such a container. For `:would_block` it leaves earlier, and for `:would_crush` the leftover weighs something.
+- `volume()` is the total of the boxes' volumes. `weight_on` is within the box's limit, and is never more than half a unit too low.
+
+The proofs assume that Stet's standard library works as it says.
 
 ## What's only tested
-That the search finds places at all, how well it fills a container, which reason a leftover gets, and the figures from `weight_on` and `volume`. It's also only tested that `pack` always returns: its inner indexes and sums are checked as it runs. tests/audit.tests checks generated plans cell by cell, with none of the package's own geometry.
+The proofs would allow a search that put just one box in each container. So these are tested:
+- **That a box is only refused when no corner will take it,** which of the last four reasons it gets, and that a box that's named really would be sat on or crushed. tests/reasons.tests works out the corners of each finished load, and tries every waiting box at all of them.
+- **How full a container gets.** The tests fail if any percentage in the table below falls by more than about a tenth of a point. bench/cartons.tests has the small loads, and test/large_loads.stet has the large ones, which `stet test --scripts` runs.
+- **That the best strategy's plan is the one returned,** the order in which boxes are offered, and that leftovers are listed in the order of their ids.
+- **That `weight_on` isn't too high.**
+
+tests/audit.tests also checks the proved rules on generated plans, cell by cell, with none of the package's own geometry. The times below aren't tested.
+
+## What's checked as it runs
+A number outside its range, an empty list of orientations, or a step that `weight_on`'s load doesn't have is a panic in the code that supplied it.
 
 ## Speed
 bench/main.stet fills 20-foot containers with random cartons. These are its figures on one core.
