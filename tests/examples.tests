@@ -44,6 +44,20 @@ test "the box that would be crushed is named" {
     == [Leftover { id: 1, reason: :would_crush(0) }]
 }
 
+test "a pallet that's rated for 100 takes cargo that weighs 100, and no more" {
+  pallet = Box { length: 110, width: 80, height: 15, weight: 20, max_load: 100, stop: 3 }
+  carton = Box { length: 70, width: 80, height: 15, weight: 30, orientations: [:upright], stop: 2 }
+  board = Box { length: 110, width: 80, height: 2, weight: 40 }
+  under_board = [pallet, carton, Box { ..carton, length: 40 }]
+  cage = Container { length: 110, width: 80, height: 32 }
+
+  plan = pack(under_board[..] + [board], [cage])
+  expect plan.leftovers == []
+  expect plan.loads[0].weight_on(0) == 100
+  expect pack(under_board[..] + [Box { ..board, weight: 41 }], [cage]).leftovers
+    == [Leftover { id: 3, reason: :would_crush(0) }]
+}
+
 test "the box for the later stop goes underneath, whatever the stops' numbers" {
   first = Box { ..cube, stop: Int.min_value() }
   last = Box { ..cube, stop: Int.max_value() }
