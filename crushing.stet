@@ -170,7 +170,7 @@ fn take_on(edit carried: List<Int>, gains: [Share]) {
 // The weight on top of the box at this step of the loading order, to the nearest unit.
 pub fn Load.weight_on(self, step: Size) -> Weight {
   require step < @placements.size
-  claim result <= @placements[step].box.max_load
+  claim result <= @placements[step].box.max_load and result <= weight_after(@placements, step)
 
   // It's never more than half a unit below the weight that comes down onto the box.
   claim received(@placements, @carried, step) <= result * grains_per_unit + grains_per_unit / 2

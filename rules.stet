@@ -113,13 +113,20 @@ spec fn received(placements: [Placement], carried: [Int], step: Int) -> Int {
   })
 }
 
+// The weight of all the boxes that are loaded after this step.
+spec fn weight_after(placements: [Placement], step: Int) -> Int {
+  range_list(step + 1, placements.size).sum(later => placements.get(later)?.box.weight else 0)
+}
+
 // The reason blames the boxes in this load, and any box that it names could be to blame.
 internal spec fn Load.is_in_the_way(self, box: Box, reason: Reason) -> Bool {
   match reason {
     :no_container | :too_large | :too_heavy => false
     :no_room | :unsupported => not @placements.is_empty()
     :would_block(id) => any placed in @placements { placed.id == id and placed.box.stop < box.stop }
-    :would_crush(id) => box.weight > 0 and any placed in @placements { placed.id == id }
+    :would_crush(id) => box.weight > 0 and any step, placed in @placements {
+      placed.id == id and weight_after(@placements, step) + box.weight > placed.box.max_load
+    }
   }
 }
 

@@ -158,6 +158,23 @@ test "crowded plans are tall, and meet each rule about stacking" {
     and not reasons.has(:too_heavy)
 }
 
+test "a pallet that's rated for all of its cargo never keeps a box out" (seed: u32) {
+  var rng = random.new(seed)
+  cargo = List.filled_by(30, _ => Box {
+    length: 3 + rng.below(12),
+    width: 3 + rng.below(12),
+    height: 1,
+    weight: 1 + rng.below(20),
+  })
+
+  max_load = cargo.sum(box => box.weight)
+  pallet = Box { length: 20, width: 30, height: 1, weight: 1, max_load, stop: 2 }
+
+  // There's room for a single tower, and the least support will do.
+  plan = audit([pallet] + cargo, [Container { length: 20, width: 30, height: 31 }], 1)
+  expect plan.leftovers == []
+}
+
 // The audit can't visit every cell of a huge plan, so that is compared with a small one.
 test "a plan is the same in units so fine that they reach the limits" (seed: u32) {
   scale = 100_000_000
