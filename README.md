@@ -74,8 +74,8 @@ For every plan:
 - Each box is placed once or left over once, and no container is used twice or listed with nothing in it.
 - No box is left over while a container that's large enough for it, and allows its weight, stays empty.
 - A leftover's reason is `:no_container`, `:too_large` or `:too_heavy` exactly when the table above says so, going by the finished loads.
-- For the other four reasons, some container that's in use is large enough and has the weight to spare. A box that the reason names is in such a container. For `:would_block` it leaves earlier, and for `:would_crush` the leftover weighs something.
-- `volume()` is the total of the boxes' volumes. `weight_on` is within the box's limit, and is never more than half a unit too low.
+- For the other four reasons, some container that's in use is large enough and has the weight to spare. A box that the reason names is in such a container. For `:would_block` it leaves earlier, and for `:would_crush` the leftover weighs something, and together with the boxes loaded after the named one, more than its limit.
+- `volume()` is the total of the boxes' volumes. `weight_on` is within the box's limit, is no more than the later boxes weigh, and is never more than half a unit too low.
 
 The proofs assume that Stet's standard library works as it says.
 

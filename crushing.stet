@@ -4,14 +4,16 @@
 part of load
 
 // Loads are counted in grains, so that a share can be a fraction of the caller's unit. This is 10
-// factorial, so the common fractions are exact. Others are rounded up, which errs toward safety.
+// factorial, so the common fractions are exact. Others are rounded up, which errs toward safety,
+// but no box gains more than the new one weighs. So a box that bears all of it gains just that.
 const grains_per_unit = 3_628_800
 
 const most_grains = heaviest * grains_per_unit
 
-// Extra weight for the box at this step of the loading order. Until it has been compared with that
-// box's limit, it's a sum of any number of parts that were rounded up, so it's an i128.
-pub data Share { step: Size, grains: i128 }
+pub type Grains = Int where 0 <= it <= most_grains
+
+// Extra weight for the box at this step of the loading order.
+pub data Share { step: Size, grains: Grains }
 
 // Returns what each box would gain if this weight were put on these contacts, from the last loaded
 // to the first. It only visits the boxes that the weight reaches.
@@ -27,53 +29,43 @@ fn pass_down(
   }
 
   claim if succeeds {
-    every step in 0..placements.size {
-      gained(result, step)
-        == handed(rests_on, weight * grains_per_unit, step) + handed_on(placements, result, step)
-    }
+    are_passed_down(placements, rests_on, weight * grains_per_unit, result)
   }
 
   claim if succeeds {
     every step, placed in placements {
-      gained(result, step) == 0
-        or 0 <= gained(result, step) <= placed.box.max_load * grains_per_unit - carried[step]
+      gained(result, step) <= placed.box.max_load * grains_per_unit - carried[step]
     }
   }
 
-  claim if succeeds {
-    every gain in result { gain.step < placements.size and gain.grains >= 0 }
-  }
-
+  claim if succeeds { all_before(result, placements.size) }
   claim if fails reason {
-    reason is :would_crush(id) and weight > 0 and any placed in placements { placed.id == id }
+    reason is :would_crush(id) and any step, placed in placements {
+      placed.id == id
+        and carried[step] + weight * grains_per_unit > placed.box.max_load * grains_per_unit
+    }
   }
 
+  added = weight * grains_per_unit
   var gains = List<Share>(), pending = List<Share>()
-  divide(edit pending, rests_on, weight * grains_per_unit)
+  divide(edit pending, rests_on, added, added)
 
   // Weight only moves to earlier steps, so the latest pending box has had all that it will get.
   // That also means that there's at most one visit to each box.
   for visits in 0..placements.size {
-    invariant is_rising(pending) and every waiting in pending { waiting.grains >= 0 }
+    invariant is_rising(pending)
     invariant all_before(pending, placements.size - visits) and all_before(gains, placements.size)
-    invariant every gain in gains { gain.grains >= 0 }
-    invariant if weight == 0 {
-      every waiting in pending { waiting.grains == 0 }
-    }
-
-    invariant every step: Size { gained(pending, step) <= (gains.size + 1) * most_grains }
     invariant every gain in gains {
       every waiting in pending { waiting.step < gain.step }
     }
 
-    invariant every step in 0..placements.size {
+    invariant every step: Size {
       gained(gains, step) + gained(pending, step)
-        == handed(rests_on, weight * grains_per_unit, step) + handed_on(placements, gains, step)
+        == min(charged(rests_on, added, step) + handed_on(placements, gains, step), added)
     }
 
     invariant every step, box in placements {
-      gained(gains, step) == 0
-        or 0 <= gained(gains, step) <= box.box.max_load * grains_per_unit - carried[step]
+      gained(gains, step) <= box.box.max_load * grains_per_unit - carried[step]
     }
 
     share = pending.pop() else break
@@ -82,21 +74,20 @@ fn pass_down(
       fail :would_crush(placed.id)
     }
 
-    divide(edit pending, placed.rests_on, Int(share.grains))
+    divide(edit pending, placed.rests_on, share.grains, added)
     gains.push(share)
   }
 
   gains
 }
 
-fn divide(edit pending: List<Share>, rests_on: [Contact], grains: Int) {
-  proved require is_rising(pending) and grains >= 0 and every share in pending { share.grains >= 0 }
-  proved require are_on(rests_on, Int.max_value()) and grains <= most_grains
-  proved require every step: Size { gained(pending, step) <= 1 << 120 }
-  claim every step: Size { gained(pending, step) <= gained(old pending, step) + grains }
-  claim is_rising(pending) and every share in pending { share.grains >= 0 }
+// Hands these grains to the boxes at the contacts. No pending share goes above the most.
+fn divide(edit pending: List<Share>, rests_on: [Contact], grains: Grains, most: Grains) {
+  proved require is_rising(pending) and are_on(rests_on, Int.max_value())
+  proved require grains <= most and every step: Size { gained(pending, step) <= most }
+  claim is_rising(pending)
   claim every step: Size {
-    gained(pending, step) == gained(old pending, step) + handed(rests_on, grains, step)
+    gained(pending, step) == min(gained(old pending, step) + charged(rests_on, grains, step), most)
   }
 
   claim every bound: Size {
@@ -108,52 +99,46 @@ fn divide(edit pending: List<Share>, rests_on: [Contact], grains: Int) {
   whole = contact_area(rests_on)
   for at, contact in rests_on {
     invariant every step: Size {
-      gained(pending, step)
-        == gained(old pending, step) + rests_on[..at].sum(done => if done.step == step {
-          portion(grains, done.area, whole)
-        } else {
-          0
-        })
-    }
+      parts = rests_on[..at].sum(done => if done.step == step {
+        rounded_up(grains, done.area, whole)
+      } else {
+        0
+      })
 
-    // The contacts are in order, so no box gets more than one part.
-    invariant every step: Size {
-      gained(pending, step)
-        <= gained(old pending, step)
-          + if at > 0 and step <= rests_on[at - 1].step { grains } else { 0 }
+      gained(pending, step) == min(gained(old pending, step) + parts, most)
     }
 
     part = grains.mul_div(contact.area, whole, :ceiling) else never
-    merge(edit pending, Share { step: contact.step, grains: part })
+    merge(edit pending, Share { step: contact.step, grains: part }, most)
   }
 }
 
 // Keeps the pending shares in order of their steps, with one for each.
-fn merge(edit pending: List<Share>, share: Share) {
-  proved require is_rising(pending) and every waiting in pending { waiting.grains >= 0 }
-  proved require share.grains >= 0 and gained(pending, share.step) + share.grains <= 1 << 121
+fn merge(edit pending: List<Share>, share: Share, most: Grains) {
+  proved require is_rising(pending) and share.grains <= most
   claim is_rising(pending)
   claim every bound: Size {
     if all_before(old pending, bound) and share.step < bound { all_before(pending, bound) }
   }
 
   claim every step: Size {
+    before = gained(old pending, step)
     gained(pending, step)
-      == gained(old pending, step) + if step == share.step { share.grains } else { 0 }
+      == if step == share.step { min(before + share.grains, most) } else { before }
   }
 
   var at = pending.size
   while at > 0 and pending[at - 1].step > share.step { at -= 1 }
   if at > 0 and pending[at - 1].step == share.step {
-    proof share_is_gained(pending, at - 1)
-    pending[at - 1].grains += share.grains
+    proof share_is_alone(pending, at - 1)
+    pending[at - 1].grains = min(pending[at - 1].grains + share.grains, most)
   } else {
     pending.insert(at, share)
   }
 }
 
 fn take_on(edit carried: List<Int>, gains: [Share]) {
-  proved require every gain in gains { gain.step < carried.size and gain.grains >= 0 }
+  proved require every gain in gains { gain.step < carried.size }
   proved require every step, grains in carried {
     grains >= 0 and grains + gained(gains, step) <= most_grains
   }
@@ -163,7 +148,7 @@ fn take_on(edit carried: List<Int>, gains: [Share]) {
 
   for at, gain in gains {
     proof share_is_gained(gains, at)
-    carried[gain.step] += Int(gain.grains)
+    carried[gain.step] += gain.grains
   }
 }
 
@@ -173,7 +158,7 @@ pub fn Load.weight_on(self, step: Size) -> Weight {
   claim result <= @placements[step].box.max_load and result <= weight_after(@placements, step)
 
   // It's never more than half a unit below the weight that comes down onto the box.
-  claim received(@placements, @carried, step) <= result * grains_per_unit + grains_per_unit / 2
+  claim carries_at_most(@placements, step, result * grains_per_unit + grains_per_unit / 2)
 
   (@carried[step] + grains_per_unit / 2) / grains_per_unit
 }

@@ -1,7 +1,7 @@
 // The boxes in one container. Load.add is the only way in, and it enforces every rule, so the
 // search for good positions can't produce an unsafe load.
 
-part crushing, rules, proofs/gains, proofs/room
+part crushing, rules, proofs/conservation, proofs/gains, proofs/room
 
 import ./cargo { Box, Container, Orientation, Percent, Weight, heaviest, longest }
 import ./space { Area, Position, Space }
@@ -107,10 +107,12 @@ pub type Load {
     placed.rests_on.sum(contact => contact.area) <= placed.space.length * placed.space.width
   }
 
-  // A box's recorded load covers all that comes down onto it, and is within its limit.
+  // A box's recorded load covers all that comes down onto it, and is within its limit. It's never
+  // more than the later boxes weigh.
   claim @carried.size == @placements.size and every step, placed in @placements {
-    received(@placements, @carried, step) <= @carried[step]
+    carries_at_most(@placements, step, @carried[step])
       and 0 <= @carried[step] <= placed.box.max_load * grains_per_unit
+      and @carried[step] <= weight_after(@placements, step) * grains_per_unit
   }
 
   claim @weight == @placements.sum(placed => placed.box.weight) and @weight <= @container.max_weight

@@ -148,15 +148,25 @@ test "a box that breaks several rules is refused for the first" {
   expect load.lower(plank(2), 0) fails :would_crush(10)
 }
 
-test "elevenths are rounded up, so a box that they'd bring just to its limit isn't loaded" {
+test "a weight that's split in any number of ways adds up exactly where it meets again" {
+  posts = each(1..=20)
+  var load = empty_van()
+  load.lower(Box { ..plank(posts), max_load: 1 }, 0)
+  for x in 0..posts { load.lower(plank(1, weight: 0), x) }
+  expect load.lower(plank(posts), 0) == 2
+  expect load.lower(plank(posts), 0) fails :would_crush(10)
+}
+
+test "elevenths of part of a weight are rounded up, so they can't bring a box just to its limit" {
   for (posts, is_taken) in [(10, true), (11, false)] {
-    var load = empty_van()
+    var load = Load.empty(0, Container { length: 22, width: 1, height: 3 }, 100)
     load.lower(Box { ..plank(posts), max_load: 1 }, 0)
+    load.lower(Box { ..plank(posts), height: 2 }, posts)
     for x in 0..posts { load.lower(plank(1, weight: 0), x) }
     if is_taken {
-      expect load.lower(plank(posts), 0) == 2
+      expect load.lower(plank(2 * posts, weight: 2), 0) == 2
     } else {
-      expect load.lower(plank(posts), 0) fails :would_crush(10)
+      expect load.lower(plank(2 * posts, weight: 2), 0) fails :would_crush(10)
     }
   }
 }

@@ -90,27 +90,55 @@ spec fn lists_contacts(rests_on: [Contact], space: Space, earlier: [Placement]) 
     }
 }
 
-// A contact's part of some weight, by its share of the whole area of contact. It's rounded up.
-spec fn portion(grains: Int, area: Int, whole: Int) -> Int {
-  if whole > 0 { (grains * area).ceil_div(whole) } else { 0 }
+// A contact's part of some weight, by its share of the whole area of contact.
+spec fn portion(amount: Int, area: Int, whole: Int) -> Int {
+  if whole > 0 { (amount * area).floor_div(whole) } else { 0 }
 }
 
-// How much of the weight that's put on these contacts goes to the box at this step.
-spec fn handed(rests_on: [Contact], grains: Int, step: Int) -> Int {
+// How much of the weight that's put on these contacts goes straight to the box at this step.
+spec fn handed(rests_on: [Contact], amount: Int, step: Int) -> Int {
   whole = rests_on.sum(contact => contact.area)
   rests_on.sum(contact => if contact.step == step {
-    portion(grains, contact.area, whole)
+    portion(amount, contact.area, whole)
   } else {
     0
   })
 }
 
-// What the box at this step gets, when every box hands down its own weight and all that it carries.
-spec fn received(placements: [Placement], carried: [Int], step: Int) -> Int {
+// How much of it that box has got, once the boxes from some later step on have handed on theirs.
+spec fn got(
+  placements: [Placement],
+  rests_on: [Contact],
+  amount: Int,
+  step: Int,
+  from: Int,
+) -> Int {
+  decreases placements.size - from
+
+  giver = placements.get(from) else return handed(rests_on, amount, step)
+  got(placements, rests_on, amount, step, from + 1)
+    + handed(giver.rests_on, got(placements, rests_on, amount, from, from + 1), step)
+}
+
+spec fn arriving(placements: [Placement], rests_on: [Contact], amount: Int, step: Int) -> Int {
+  if step < placements.size { got(placements, rests_on, amount, step, step + 1) } else { 0 }
+}
+
+// The weight on top of the box at this step, with each unit cut into this many pieces. Only whole
+// pieces are handed down, so this nears the exact weight as they get finer, and a limit that holds
+// however fine they are holds for the exact weight.
+spec fn received(placements: [Placement], step: Int, pieces: Int) -> Int {
   range_list(0, placements.size).sum(above => {
-    own = placements[above].box.weight * grains_per_unit
-    handed(placements[above].rests_on, own + (carried.get(above) else 0), step)
+    placed = placements[above]
+    arriving(placements[..above], placed.rests_on, placed.box.weight * pieces, step)
   })
+}
+
+// The exact weight on the box at this step is at most this many grains.
+spec fn carries_at_most(placements: [Placement], step: Int, grains: Int) -> Bool {
+  every places: Size {
+    received(placements, step, grains_per_unit * 10.power(places)) <= grains * 10.power(places)
+  }
 }
 
 // The weight of all the boxes that are loaded after this step.

@@ -6,15 +6,41 @@ spec fn gained(shares: [Share], step: Int) -> Int {
   shares.sum(share => if share.step == step { share.grains } else { 0 })
 }
 
+spec fn rounded_up(grains: Int, area: Int, whole: Int) -> Int {
+  if whole > 0 { (grains * area).ceil_div(whole) } else { 0 }
+}
+
+// What the code counts as handed straight to the box at this step.
+spec fn charged(rests_on: [Contact], grains: Int, step: Int) -> Int {
+  whole = rests_on.sum(contact => contact.area)
+  rests_on.sum(contact => if contact.step == step {
+    rounded_up(grains, contact.area, whole)
+  } else {
+    0
+  })
+}
+
 // What the box at this step gets when the boxes that gained these shares hand them down.
 spec fn handed_on(placements: [Placement], shares: [Share], step: Int) -> Int {
   shares.sum(share => {
     if share.step < placements.size {
-      handed(placements[share.step].rests_on, share.grains, step)
+      charged(placements[share.step].rests_on, share.grains, step)
     } else {
       0
     }
   })
+}
+
+spec fn are_passed_down(
+  placements: [Placement],
+  rests_on: [Contact],
+  added: Int,
+  gains: [Share],
+) -> Bool {
+  every step in 0..placements.size {
+    gained(gains, step)
+      == min(charged(rests_on, added, step) + handed_on(placements, gains, step), added)
+  }
 }
 
 spec fn is_rising(shares: [Share]) -> Bool {
@@ -45,58 +71,131 @@ spec fn rests_downward(placements: [Placement]) -> Bool {
 }
 
 proof fn share_is_gained(shares: [Share], at: Int) {
-  require 0 <= at < shares.size, every share in shares { share.grains >= 0 }
+  require 0 <= at < shares.size
   claim shares[at].grains <= gained(shares, shares[at].step)
 }
 
+proof fn share_is_alone(shares: [Share], at: Int) {
+  require 0 <= at < shares.size, is_rising(shares)
+  claim shares[at].grains == gained(shares, shares[at].step)
+}
+
 // Rounding up twice never hands down less than rounding up once.
-proof fn handed_in_two(rests_on: [Contact], a: Int, b: Int, step: Int) {
-  claim handed(rests_on, a + b, step) <= handed(rests_on, a, step) + handed(rests_on, b, step)
+proof fn charged_in_two(rests_on: [Contact], a: Int, b: Int, step: Int) {
+  claim charged(rests_on, a + b, step) <= charged(rests_on, a, step) + charged(rests_on, b, step)
 
   whole = rests_on.sum(contact => contact.area)
   prove every contact in rests_on {
-    portion(a + b, contact.area, whole)
-      <= portion(a, contact.area, whole) + portion(b, contact.area, whole)
+    rounded_up(a + b, contact.area, whole)
+      <= rounded_up(a, contact.area, whole) + rounded_up(b, contact.area, whole)
   }
 }
 
-proof fn one_gain(placements: [Placement], carried: [Int], at: Int, grains: Int, step: Int) {
-  require carried.size == placements.size, 0 <= at < carried.size
-  claim received(placements, carried.with_item_at(at, carried[at] + grains), step)
-    <= received(placements, carried, step) + handed(placements[at].rests_on, grains, step)
+proof fn each_gain_is_handed_on(placements: [Placement], gains: [Share], step: Int) {
+  require 0 <= step < placements.size
+  claim range_list(step + 1, placements.size)
+      .sum(above => charged(placements[above].rests_on, gained(gains, above), step))
+    <= handed_on(placements, gains, step)
 
-  handed_in_two(
-    placements[at].rests_on,
-    placements[at].box.weight * grains_per_unit + carried[at],
-    grains,
-    step,
+  last = gains.last() else return
+  rest = gains[..gains.size - 1]
+  each_gain_is_handed_on(placements, rest, step)
+  if last.step >= placements.size { return }
+  under = placements[last.step].rests_on
+  charged_in_two(under, gained(rest, last.step), last.grains, step)
+  prove charged(under, last.grains, step) >= 0
+  if last.step > step {
+    sum_differs_at(
+      range_list(step + 1, placements.size),
+      last.step - step - 1,
+      above => charged(placements[above].rests_on, gained(gains, above), step),
+      above => charged(placements[above].rests_on, gained(rest, above), step),
+    )
+  }
+}
+
+proof fn portion_is_covered(amount: Int, grains: Int, scale: Int, area: Int, whole: Int) {
+  require scale >= 1, amount <= grains * scale, area >= 0
+  claim portion(amount, area, whole) <= rounded_up(grains, area, whole) * scale
+
+  if whole <= 0 { return }
+  prove portion(amount, area, whole) * whole <= amount * area
+  prove amount * area <= grains * area * scale
+  prove grains * area <= rounded_up(grains, area, whole) * whole
+  prove grains * area * scale <= rounded_up(grains, area, whole) * whole * scale
+}
+
+proof fn handed_is_covered(rests_on: [Contact], amount: Int, grains: Int, scale: Int, step: Int) {
+  require scale >= 1, amount <= grains * scale
+  claim handed(rests_on, amount, step) <= charged(rests_on, grains, step) * scale
+
+  whole = rests_on.sum(contact => contact.area)
+  prove every contact in rests_on {
+    portion(amount, contact.area, whole) <= rounded_up(grains, contact.area, whole) * scale
+  } by {
+    portion_is_covered(amount, grains, scale, contact.area, whole)
+  }
+
+  sum_scaled(
+    rests_on,
+    scale,
+    contact => if contact.step == step { rounded_up(grains, contact.area, whole) } else { 0 },
+    contact => if contact.step == step {
+      rounded_up(grains, contact.area, whole) * scale
+    } else {
+      0
+    },
   )
 }
 
-proof fn all_gains(
+// The scale is the number of pieces in a grain.
+proof fn arriving_is_covered(
   placements: [Placement],
-  before: [Int],
-  after: [Int],
+  rests_on: [Contact],
+  added: Int,
   gains: [Share],
+  scale: Int,
   step: Int,
 ) {
-  require before.size == placements.size, after.size == placements.size
-  require every at in 0..after.size { after[at] == before[at] + gained(gains, at) }
-  claim received(placements, after, step)
-    <= received(placements, before, step) + handed_on(placements, gains, step)
+  require are_passed_down(placements, rests_on, added, gains)
+  require added >= 0, scale >= 1, 0 <= step < placements.size
+  claim arriving(placements, rests_on, added * scale, step) <= gained(gains, step) * scale
+  decreases placements.size - step
 
-  last = gains.last() else {
-    prove after == before
-    return
+  amount = added * scale
+  prove every above in step + 1..placements.size {
+    handed(placements[above].rests_on, arriving(placements, rests_on, amount, above), step)
+      <= charged(placements[above].rests_on, gained(gains, above), step) * scale
+  } by {
+    arriving_is_covered(placements, rests_on, added, gains, scale, above)
+    handed_is_covered(
+      placements[above].rests_on,
+      arriving(placements, rests_on, amount, above),
+      gained(gains, above),
+      scale,
+      step,
+    )
   }
 
-  rest = gains[..gains.size - 1]
-  if last.step < placements.size {
-    between = after.with_item_at(last.step, after[last.step] - last.grains)
-    all_gains(placements, before, between, rest, step)
-    one_gain(placements, between, last.step, last.grains, step)
+  sum_scaled(
+    range_list(step + 1, placements.size),
+    scale,
+    above => charged(placements[above].rests_on, gained(gains, above), step),
+    above => charged(placements[above].rests_on, gained(gains, above), step) * scale,
+  )
+
+  got_is_a_sum(placements, rests_on, amount, step, step + 1)
+  handed_is_covered(rests_on, amount, added, scale, step)
+  each_gain_is_handed_on(placements, gains, step)
+  counted = charged(rests_on, added, step) + range_list(step + 1, placements.size)
+    .sum(above => charged(placements[above].rests_on, gained(gains, above), step))
+
+  prove arriving(placements, rests_on, amount, step) <= counted * scale
+  if gained(gains, step) == added {
+    weight_never_grows(placements, rests_on, amount, step)
   } else {
-    all_gains(placements, before, after, rest, step)
+    prove counted <= gained(gains, step)
+    prove counted * scale <= gained(gains, step) * scale
   }
 }
 
@@ -107,23 +206,51 @@ proof fn new_box_is_borne(
   gains: [Share],
   placed: Placement,
 ) {
-  require before.size == placements.size, after.size == placements.size, rests_downward(placements)
-  require every contact in placed.rests_on { contact.step < placements.size }
+  require before.size == placements.size, after.size == placements.size
+  require are_passed_down(placements, placed.rests_on, placed.box.weight * grains_per_unit, gains)
   require every step in 0..placements.size {
-    received(placements, before, step) <= before[step]
+    carries_at_most(placements, step, before[step])
       and after[step] == before[step] + gained(gains, step)
-      and gained(gains, step)
-        == handed(placed.rests_on, placed.box.weight * grains_per_unit, step)
-          + handed_on(placements, gains, step)
   }
 
   claim every step in 0..=placements.size {
-    received(placements + [placed], after + [0], step) <= (after + [0])[step]
+    carries_at_most(placements + [placed], step, (after + [0])[step])
   }
 
   prove every step in 0..placements.size {
-    received(placements + [placed], after + [0], step) <= after[step]
+    carries_at_most(placements + [placed], step, after[step])
   } by {
-    all_gains(placements, before, after, gains, step)
+    one_load_is_covered(placements, gains, placed, step, before[step])
+  }
+}
+
+proof fn one_load_is_covered(
+  placements: [Placement],
+  gains: [Share],
+  placed: Placement,
+  step: Int,
+  before: Int,
+) {
+  require are_passed_down(placements, placed.rests_on, placed.box.weight * grains_per_unit, gains)
+  require 0 <= step < placements.size, carries_at_most(placements, step, before)
+  claim carries_at_most(placements + [placed], step, before + gained(gains, step))
+
+  added = placed.box.weight * grains_per_unit
+  prove every places: Size {
+    received(placements + [placed], step, grains_per_unit * 10.power(places))
+      <= (before + gained(gains, step)) * 10.power(places)
+  } by {
+    one_more_box(placements, placed, step, grains_per_unit * 10.power(places))
+    arriving_is_covered(placements, placed.rests_on, added, gains, 10.power(places), step)
+  }
+}
+
+proof fn one_more_box(placements: [Placement], placed: Placement, step: Int, pieces: Int) {
+  claim received(placements + [placed], step, pieces)
+    == received(placements, step, pieces)
+      + arriving(placements, placed.rests_on, placed.box.weight * pieces, step)
+
+  prove every above in 0..=placements.size {
+    (placements + [placed])[..above] == placements[..above]
   }
 }

@@ -96,6 +96,7 @@ fn Site.gains(self, block: Block, weight: Int) -> List<i128> {
   var gains = @shares(block, i128(weight) * grains)
   for step, it in reverse @stowed {
     if gains[step] == 0 { continue }
+    gains[step] = min(gains[step], i128(weight) * grains)
     for below, share in @shares(it.block, gains[step]) { gains[below] += share }
   }
 
