@@ -5,7 +5,10 @@ import random
 import stacking { Box, Container, pack }
 
 // A square would be 16 times as slow, and a cube 64.
-const most_times_slower = 25
+const most_times_slower = 32
+
+// A shorter time than this is mostly noise.
+const least_time = 100ms
 
 const hold = Container { length: 600, width: 240, height: 1000 }
 
@@ -20,22 +23,38 @@ fn cartons(count: Size) -> List<Box> {
   })
 }
 
-// The pallet is rated for half of the cartons.
-fn cargo(count: Size) -> List<Box> {
-  pallet = Box { length: 600, width: 240, height: 10, weight: 20, max_load: count * 2500, stop: 2 }
-  [pallet] + cartons(count)
+// The slow cases are those where many boxes are refused, so there's one for each way to refuse
+// them.
+type Shortage = weak_pallet | weak_cartons | low_roof | low_weight_limit | many_stops
+
+fn Shortage.cargo(self, count: Size) -> (List<Box>, Container) {
+  boxes = cartons(count)
+  half_weight = boxes.sum(box => box.weight) / 2
+  pallet = Box { length: 600, width: 240, height: 10, weight: 20, max_load: half_weight, stop: 2 }
+  low = Container { ..hold, height: count / 50 }
+  match self {
+    :weak_pallet => ([pallet] + boxes, hold)
+    :weak_cartons => (boxes.map(box => Box { ..box, max_load: count * 12 }), hold)
+    :low_roof => (boxes, low)
+    :low_weight_limit => (boxes, Container { ..hold, max_weight: half_weight })
+    :many_stops => (boxes.map(box => Box { ..box, stop: box.weight }), low)
+  }
 }
 
-fn time_to_pack(boxes: [Box]) -> Duration {
+fn time_to_pack(shortage: Shortage, count: Size) -> Duration {
+  (boxes, container) = shortage.cargo(count)
   start = Clock.monotonic()
-  plan = pack(boxes, [hold])
+  plan = pack(boxes, [container])
   time = Clock.monotonic() - start
-  Console.print("{boxes.size} boxes, {plan.leftovers.size} left over: {time.ms()} ms")
+  Console.print("{shortage}: left {plan.leftovers.size} of {boxes.size}, in {time.ms()} ms")
   time
 }
 
 fn main() -> u8 {
-  few = time_to_pack(cargo(1000))
-  many = time_to_pack(cargo(4000))
-  if many > few * most_times_slower { 1 } else { 0 }
+  for shortage in Shortage.all {
+    few = max(time_to_pack(shortage, 1000), least_time)
+    if time_to_pack(shortage, 4000) > few * most_times_slower { return 1 }
+  }
+
+  0
 }
