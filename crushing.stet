@@ -15,6 +15,35 @@ pub type Grains = Int where 0 <= it <= most_grains
 // Extra weight for the box at this step of the loading order.
 pub data Share { step: Size, grains: Grains }
 
+// The weight that each box in the stack would gain, with a new one on these contacts.
+internal fn Load.gains_from(self, box: Box, rests_on: [Contact]) -> List<Share> fails Reason {
+  proved require are_on(rests_on, @placements.size)
+  claim if fails reason { @is_in_the_way(box, reason) }
+
+  pass_down(@placements, @carried, rests_on, box.weight)
+}
+
+// Whether the box at this step could take the whole of a new one's weight.
+internal fn Load.could_bear_all(self, step: Size, box: Box) -> Bool {
+  proved require step < @placements.size
+  claim result or @is_in_the_way(box, :would_crush(@placements[step].id))
+
+  box.weight * grains_per_unit <= @spare_grains(step)
+}
+
+// How much more the box at this step can carry, in the caller's units.
+internal fn Load.spare_strength(self, step: Size) -> F64 {
+  proved require step < @placements.size
+
+  F64(@spare_grains(step)) / F64(grains_per_unit)
+}
+
+fn Load.spare_grains(self, step: Size) -> Int {
+  proved require step < @placements.size
+
+  @placements[step].box.max_load * grains_per_unit - @carried[step]
+}
+
 // Returns what each box would gain if this weight were put on these contacts, from the last loaded
 // to the first. It only visits the boxes that the weight reaches.
 fn pass_down(

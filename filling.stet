@@ -4,6 +4,7 @@ import ./cargo { Box, Orientation }
 import ./corners { Corners, Sweep }
 import ./load { Load, Reason, closer, fits_as, is_small_enough }
 import ./space { Space }
+import ./weak_spots { WeakSpots }
 
 pub data Leftover { id: Size, reason: Reason }
 
@@ -61,6 +62,7 @@ pub fn fill(take load: Load, sweep: Sweep, boxes: [Box], waiting: [Size]) -> Fil
     else return Filling { load, leftovers: [] }
 
   var corners = Corners.new(load.container, sweep, thinnest)
+  var weak_spots = WeakSpots.new()
   var queue = copy waiting
 
   // A box that was refused may find support on one that came after it. So go round until nothing
@@ -72,7 +74,7 @@ pub fn fill(take load: Load, sweep: Sweep, boxes: [Box], waiting: [Size]) -> Fil
 
     decreases queue.size
 
-    leftovers = offer_each(edit load, edit corners, boxes, queue)
+    leftovers = offer_each(edit load, edit corners, edit weak_spots, boxes, queue)
     if leftovers.size >= queue.size { return Filling { load, leftovers } }
     queue = leftovers.map(leftover => leftover.id)
   }
@@ -81,6 +83,7 @@ pub fn fill(take load: Load, sweep: Sweep, boxes: [Box], waiting: [Size]) -> Fil
 fn offer_each(
   edit load: Load,
   edit corners: Corners,
+  edit weak_spots: WeakSpots,
   boxes: [Box],
   queue: [Size],
 ) -> List<Leftover> {
@@ -114,7 +117,7 @@ fn offer_each(
       continue
     }
 
-    _ = place(edit load, edit corners, id, boxes[id]) catch reason {
+    _ = place(edit load, edit corners, edit weak_spots, id, boxes[id]) catch reason {
       leftovers.push(Leftover { id, reason })
     }
   }
@@ -122,17 +125,23 @@ fn offer_each(
   leftovers
 }
 
-fn place(edit load: Load, edit corners: Corners, id: Size, box: Box) fails Reason {
+fn place(edit load: Load, edit corners: Corners, edit weak_spots: WeakSpots, id: Size, box: Box)
+    fails Reason {
   proved require corners.follow(load) and corners.thinnest <= box.thinnest_side()
   claim corners.follow(load) and corners.thinnest == old corners.thinnest
   claim if fails reason { load == old load and load.explains(box, reason) }
 
-  (orientation, space) = find_spot(load, corners, box)
+  (orientation, space) = find_spot(load, corners, edit weak_spots, box)
   corners.fill(load.add(id, box, orientation, space.x, space.y))
 }
 
 // Finds the first corner that can take the box, and the orientation that suits that corner best.
-fn find_spot(load: Load, corners: Corners, box: Box) -> (Orientation, Space) fails Reason {
+fn find_spot(
+  load: Load,
+  corners: Corners,
+  edit weak_spots: WeakSpots,
+  box: Box,
+) -> (Orientation, Space) fails Reason {
   proved require corners.follow(load) and corners.thinnest <= box.thinnest_side()
   claim if succeeds {
     box.orientations.has(result.0) and is_small_enough(box, load.container)
@@ -176,7 +185,11 @@ fn find_spot(load: Load, corners: Corners, box: Box) -> (Orientation, Space) fai
         continue
       }
 
-      _ = load.check_footing(box, space, corners.contacts(space)) catch refusal {
+      rests_on = corners.contacts(space)
+      _ = {
+        load.check_footing(box, space, rests_on)
+        weak_spots.check_weight(load, box, rests_on)
+      } catch refusal {
         reason = closer(reason, refusal)
         continue
       }

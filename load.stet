@@ -161,7 +161,8 @@ internal fn Load.add(
   if not space.is_inside(@container) { fail :no_room }
   rests_on = contacts(@placements, space)
   proof base_is_touched_once(space, @placements.map(placed => placed.space))
-  gains = @check_footing(box, space, rests_on)
+  @check_footing(box, space, rests_on)
+  gains = @gains_from(box, rests_on)
 
   placed = Placement { id, box, orientation, space, rests_on }
   take_on(edit @carried, gains)
@@ -198,15 +199,17 @@ internal fn Load.is_supported(self, space: Space, area: Int) -> Bool {
   space.z == 0 or i128(area) * 100 >= i128(space.base_area()) * @min_support
 }
 
-// Checks that the boxes at these contacts can hold a new one up, and returns the weight that each
-// box in the stack would gain.
-internal fn Load.check_footing(
-  self,
-  box: Box,
-  space: Space,
-  rests_on: [Contact],
-) -> ignorable List<Share> fails Reason {
+// Checks that the boxes at these contacts give a new one enough support, and don't leave before it.
+internal fn Load.check_footing(self, box: Box, space: Space, rests_on: [Contact]) fails Reason {
   proved require are_on(rests_on, @placements.size)
+  claim if succeeds {
+    every contact in rests_on { box.stop <= @placements[contact.step].box.stop }
+  }
+
+  claim if succeeds and space.z > 0 {
+    100 * rests_on.sum(contact => contact.area) >= @min_support * space.length * space.width
+  }
+
   claim if fails reason {
     @is_in_the_way(box, reason) or (@placements.is_empty() and space.z > 0)
   }
@@ -216,8 +219,6 @@ internal fn Load.check_footing(
     below = @placements[contact.step]
     if below.box.stop < box.stop { fail :would_block(below.id) }
   }
-
-  pass_down(@placements, @carried, rests_on, box.weight)
 }
 
 fn landing_height(placements: [Placement], column: Space) -> Position {
