@@ -96,6 +96,23 @@ test "a refused box is tried again, and doesn't sit on one that leaves earlier" 
     == [Leftover { id: 1, reason: :would_block(2) }]
 }
 
+test "a corner over a gap is used once a later box gives it support" {
+  // The last one goes against the second, over the third and on top of the fourth.
+  sizes: List<(Int, Int)> = [(3, 2), (3, 2), (1, 1), (4, 2), (5, 2)]
+  boxes = List.filled_by(sizes.size, id => Box {
+    length: sizes[id].0,
+    width: 1,
+    height: sizes[id].1,
+    weight: 1,
+    stop: sizes.size - id,
+  })
+
+  plan = pack(boxes, [Container { length: 8, width: 1, height: 4 }])
+  expect plan.leftovers == []
+  last = plan.loads[0].placements[4]
+  expect (last.id, last.space.x, last.space.z) == (4, 3, 2)
+}
+
 test "the reason comes from the container where the box came closest" {
   fragile = Box { ..cube, max_load: 0 }
   tiny = Container { length: 1, width: 1, height: 1 }
