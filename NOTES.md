@@ -22,5 +22,5 @@
 - A box's load limit is the same whichever side is up, and doesn't count its own weight.
 - A share of weight is rounded up to 1/3,628,800 of a unit, but never to more than the whole weight. So a box that bears the whole of each box above it, as a pallet does, can be loaded exactly to its limit. One that bears part of a box's weight may be refused a box that would bring it exactly there.
 - A leftover's reason is true of the finished plan, and not just of the moment when it was first refused.
-- Boxes are only tried at corners. The first is at (0, 0, 0). Each box makes one on its top, and moves each corner that it covers out to its two far sides. A point isn't a corner if it has less room along some axis than the shortest side of the boxes that were waiting for that container, or if there's no floor or top at its level for a box to reach.
+- Boxes are only tried at corners. The first is at (0, 0, 0). Each box makes one on its top, and moves each corner that it covers out to its two far sides. A point isn't a corner if it has less room along some axis than the shortest side of the boxes that were waiting for that container. A corner with nothing under it still counts, since a later box may give it support.
 - A box has to allow at least one orientation.

@@ -114,19 +114,7 @@ fn Site.is_roomy(self, point: Point) -> Bool {
 }
 
 fn Site.open(edit self, point: Point) {
-  if not @is_roomy(point) { return }
-
-  // A box's top is within reach if there's room to get level with it along both x and y.
-  has_footing = point.2 == 0 or @stowed.any(it => {
-    (x, y) = (max(it.block.from.0, point.0), max(it.block.from.1, point.1))
-    it.block.to.2 == point.2
-      and x < it.block.to.0
-      and y < it.block.to.1
-      and @has_room(block(point, (x - point.0 + 1, 1, 1)))
-      and @has_room(block(point, (1, y - point.1 + 1, 1)))
-  })
-
-  if has_footing { @corners.push_unique(point) }
+  if @is_roomy(point) { @corners.push_unique(point) }
 }
 
 fn Site.add(edit self, placed: Placement) {
