@@ -98,6 +98,6 @@ bench/main.stet fills 20-foot containers with random cartons. These are its figu
 |-|-|-|-|
 | 150 boxes of 20 kinds, one container | 83% | 77% | under 1 ms |
 | 10,000 different boxes, as many containers as they need | 78% | 71% | 0.4 to 2 s |
-| 10,000 different small parcels, one container | 76% | 55% | 2 to 12 s |
+| 10,000 different small parcels, one container | 76% | 53% | 2 to 12 s |
 
 The time grows with the square of the number of boxes in one container.

@@ -166,7 +166,8 @@ pub fn Corners.fill(edit self, space: Space) {
   }
 }
 
-// Opens a corner at the point, unless there is one already or no box could stand there.
+// Opens a corner at the point, unless there is one already or no box has room there. It needs no
+// footing yet, since a later box may give it some.
 fn Corners.offer(edit self, point: Point) {
   proved require point.x <= @container.length
     and point.y <= @container.width
@@ -192,7 +193,7 @@ fn Corners.offer(edit self, point: Point) {
   if corner.narrowest_way() < @thinnest { return }
   reach = corner.reach()
   corner.footing = if point.z == 0 { reach.base_area() } else { contact_area(@contacts(reach)) }
-  if corner.footing > 0 { @open.insert(at, corner) }
+  @open.insert(at, corner)
 }
 
 fn Sweep.rank(self, point: Point) -> (Int, Int, Int) {

@@ -23,7 +23,7 @@ test "a box that fills the container leaves no corners" {
 test "an overhang moves the corner under it out into the open" {
   var corners = after_one_box(:back_first, Extent { length: 3, width: 8, height: 1 })
   corners.fill(Space { x: 0, y: 0, z: 1, length: 4, width: 8, height: 1 })
-  expect corners.points() == [(0, 0, 2), (4, 0, 0)]
+  expect corners.points() == [(0, 0, 2), (4, 0, 0), (4, 0, 1)]
 }
 
 type Side = Int where 1 <= it <= 5

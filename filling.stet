@@ -161,6 +161,8 @@ fn find_spot(
   for tried, corner in corners.open {
     invariant if load.placements.is_empty() { tried == 0 } else { load.is_in_the_way(box, reason) }
 
+    // A corner with nothing under it can do no more than turn :no_room into :unsupported.
+    if corner.footing == 0 and reason is not :no_room { continue }
     if corner.narrowest_way() < thinnest { continue }
     var best: (Orientation, Space)? = none, best_capacity: i128 = 0
     for at, orientation in box.orientations {

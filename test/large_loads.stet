@@ -6,10 +6,10 @@ fn main() -> u8 {
   parcels = Cargo { name: "parcels", count: 10_000, kinds: 10_000, longest_side: 220 }
   fleet = Cargo { ..parcels, name: "fleet", longest_side: 1000, containers: 400 }
   least_percents = [
-    (parcels, 76.0),
-    (Cargo { ..parcels, name: "parcels with rules", has_rules: true }, 55.3),
+    (parcels, 75.4),
+    (Cargo { ..parcels, name: "parcels with rules", has_rules: true }, 53.3),
     (fleet, 77.8),
-    (Cargo { ..fleet, name: "fleet with rules", has_rules: true }, 70.5),
+    (Cargo { ..fleet, name: "fleet with rules", has_rules: true }, 71.0),
   ]
 
   for (cargo, least) in least_percents {
