@@ -176,6 +176,13 @@ test "turning some boxes fits more than one orientation would" {
   expect pack(List.filled(10, carton), [pallet]).leftovers.is_empty()
 }
 
+test "cartons that fit in plain rows still fit when they may be laid down" {
+  carton = Box { length: 30, width: 50, height: 30, weight: 8, orientations: [:upright] }
+  cage = Container { length: 120, width: 70, height: 190 }
+  expect pack(List.filled(24, carton), [cage]).leftovers == []
+  expect pack(List.filled(24, Box { ..carton, orientations: any_side_up }), [cage]).leftovers == []
+}
+
 test "thousands of boxes fill several containers with no gaps" {
   plan =
     pack(List.filled(3000, cube), List.filled(4, Container { length: 20, width: 20, height: 20 }))
