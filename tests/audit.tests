@@ -175,6 +175,35 @@ test "a pallet that's rated for all of its cargo never keeps a box out" (seed: u
   expect plan.leftovers == []
 }
 
+test "equal boxes are all placed if they'd fit in plain rows, in any one orientation" (seed: u32) {
+  var rng = random.new(seed)
+  for _ in 0..10 {
+    var orientations = copy any_side_up[..]
+    rng.shuffle(edit orientations)
+    box = Box {
+      length: 2 + rng.below(6),
+      width: 2 + rng.below(6),
+      height: 2 + rng.below(6),
+      weight: 1,
+      orientations: orientations[..1 + rng.below(6)],
+    }
+
+    bin = Container {
+      length: 5 + rng.below(16),
+      width: 5 + rng.below(16),
+      height: 5 + rng.below(16),
+    }
+
+    var count = 0
+    for orientation in box.orientations {
+      (length, width, height) = sides(box, orientation)
+      count = max(count, (bin.length / length) * (bin.width / width) * (bin.height / height))
+    }
+
+    expect pack(List.filled(count, box), [bin], 1 + rng.below(100)).leftovers.size == 0
+  }
+}
+
 // The audit can't visit every cell of a huge plan, so that is compared with a small one.
 test "a plan is the same in units so fine that they reach the limits" (seed: u32) {
   scale = 100_000_000
