@@ -19,6 +19,7 @@
 - The same input always gives the same plan. Boxes that tie are offered in the caller's order.
 - The best plan is the one that places the most volume, and then the one with the fewest containers.
 - Later stops are offered first, so they tend to be at the back or the bottom. Stops are mixed only if that gives a better plan.
+- A cargo of equal boxes is all placed if it fits a container in plain rows, in one orientation, and no limit on weight gets in the way.
 - A box's load limit is the same whichever side is up, and doesn't count its own weight.
 - A share of weight is rounded up to 1/3,628,800 of a unit, but never to more than the whole weight. So a box that bears the whole of each box above it, as a pallet does, can be loaded exactly to its limit. One that bears part of a box's weight may be refused a box that would bring it exactly there.
 - A leftover's reason is true of the finished plan, and not just of the moment when it was first refused.

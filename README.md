@@ -61,7 +61,7 @@ Each of `plan.leftovers` has an `id` and a `reason`. The checks come in this ord
 | `:would_block(id)` | It would sit on that box, which leaves earlier |
 | `:would_crush(id)` | It would put that box over its load limit |
 
-The search is greedy, and keeps the best of four strategies. So **a box may be left over even though a cleverer arrangement would hold it.** A box's weight, and all that it carries, goes to the boxes under it in proportion to the area that touches each. Toppling, sliding and access from a door aren't modeled.
+The search is greedy, and keeps the best of five strategies. So **a box may be left over even though a cleverer arrangement would hold it.** A box's weight, and all that it carries, goes to the boxes under it in proportion to the area that touches each. Toppling, sliding and access from a door aren't modeled.
 
 ## What's proved
 `pack` always returns, and never panics, for any input that its types allow. That leaves out running out of memory, and says nothing about how long it takes.
@@ -96,7 +96,7 @@ bench/main.stet fills 20-foot containers with random cartons. These are its figu
 
 | Cargo | Full, with support alone | Full, with limits, stops and this side up | Time |
 |-|-|-|-|
-| 150 boxes of 20 kinds, one container | 83% | 77% | under 1 ms |
+| 150 boxes of 20 kinds, one container | 83% | 78% | under 1 ms |
 | 10,000 different boxes, as many containers as they need | 78% | 71% | 0.4 to 2 s |
 | 10,000 different small parcels, one container | 76% | 53% | 2 to 12 s |
 

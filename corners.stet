@@ -7,8 +7,10 @@ import ./load {
 }
 import ./space { Area, Position, Space }
 
-// Which corners are tried first: those nearest to the back wall, or to the floor.
-pub type Sweep = back_first | floor_first
+// Which corners are tried first: those nearest to the back wall, or to the floor. A sweep in rows
+// also starts from the floor, but turns equal boxes the same way where it can, so their tops are
+// level.
+pub type Sweep = back_first | floor_first | in_rows
 
 data Point { x: Position, y: Position, z: Position }
 
@@ -40,11 +42,6 @@ pub fn Corner.has_room(self, extent: Extent) -> Bool {
 }
 
 pub fn Corner.narrowest_way(self) -> Int { min(@length, min(@width, @height)) }
-
-// Roughly how many boxes of this extent would fit in a grid that starts here.
-pub fn Corner.capacity(self, extent: Extent) -> i128 {
-  i128(@length / extent.length) * (@width / extent.width) * (@height / extent.height)
-}
 
 // Takes away the room that a box fills, along with all the room under it.
 fn Corner.avoid(edit self, space: Space) {
@@ -113,6 +110,17 @@ pub fn Corners.new(container: Container, sweep: Sweep, thinnest: Length) -> Corn
   var corners = Corners { container, sweep, thinnest }
   corners.offer(Point { x: 0, y: 0, z: 0 })
   corners
+}
+
+// How well an orientation suits the corner: roughly how many boxes of this extent would fit in a
+// grid that starts there, or for a sweep in rows, in the whole container.
+pub fn Corners.capacity(self, corner: Corner, extent: Extent) -> i128 {
+  room: (Position, Position, Position) = match @sweep {
+    :back_first | :floor_first => (corner.length, corner.width, corner.height)
+    :in_rows => (@container.length, @container.width, @container.height)
+  }
+
+  i128(room.0 / extent.length) * (room.1 / extent.width) * (room.2 / extent.height)
 }
 
 // Finds what a box would rest on, by looking only at the boxes whose tops are at its level.
@@ -199,6 +207,6 @@ fn Corners.offer(edit self, point: Point) {
 fn Sweep.rank(self, point: Point) -> (Int, Int, Int) {
   match self {
     :back_first => (point.x, point.z, point.y)
-    :floor_first => (point.z, point.x, point.y)
+    :floor_first | :in_rows => (point.z, point.x, point.y)
   }
 }

@@ -33,6 +33,7 @@ pub table Strategy | by_stop: Bool | priority: Priority | sweep: Sweep {
   layers_by_stop   | true          | :sturdiest         | :floor_first
   mixed_walls      | false         | :sturdiest         | :back_first
   mixed_layers     | false         | :largest           | :floor_first
+  plain_rows       | false         | :largest           | :in_rows
 }
 
 // Boxes with lower ranks are offered first.
@@ -178,7 +179,7 @@ fn find_spot(
 
       extent = box.extent(orientation)
       if not corner.has_room(extent) { continue }
-      if best is not none and corner.capacity(extent) <= best_capacity { continue }
+      if best is not none and corners.capacity(corner, extent) <= best_capacity { continue }
       space = corner.space_for(extent)
 
       // Most attempts end here, without a search for their contacts.
@@ -197,7 +198,7 @@ fn find_spot(
       }
 
       best = (orientation, space)
-      best_capacity = corner.capacity(extent)
+      best_capacity = corners.capacity(corner, extent)
     }
 
     if best is some(spot) { return spot }

@@ -3,13 +3,13 @@
 const least_percents: List<(Int, Int, Bool, F64)> = [
   // boxes, kinds, has_rules, percent
   (400, 1, false, 86.7),
-  (150, 5, false, 83.6),
-  (150, 20, false, 82.6),
-  (150, 150, false, 80.2),
+  (150, 5, false, 83.9),
+  (150, 20, false, 82.9),
+  (150, 150, false, 80.4),
   (400, 1, true, 71.8),
-  (150, 5, true, 80.2),
-  (150, 20, true, 77.2),
-  (150, 150, true, 74.3),
+  (150, 5, true, 80.3),
+  (150, 20, true, 77.8),
+  (150, 150, true, 74.9),
 ]
 
 test "a container of cartons gets as full as it used to" {
