@@ -142,6 +142,13 @@ test "crowded plans keep every rule" (seed: u32, min_support: Percent) {
   audit(crowd(seed), [Container { ..crate, max_weight: 150 }, crate], min_support)
 }
 
+// A crowd nearly always has a side of 1, and then no corner is closed for being too thin.
+test "crowded plans of thicker boxes keep every rule" (seed: u32, min_support: Percent) {
+  boxes = crowd(seed)
+    .map(box => Box { ..box, length: box.length + 1, width: box.width + 1, height: box.height + 1 })
+  audit(boxes, [Container { length: 13, width: 11, height: 10 }], min_support)
+}
+
 test "crowded plans are tall, and meet each rule about stacking" {
   var reasons = List<Reason>(), bridges = 0
   for seed in 0..20 {
