@@ -1,9 +1,11 @@
 # Notes
 
 ## Open questions about the spec
-- **Must a box be reachable from a door?** The spec only speaks of what is beneath a box, so only that is a rule. Every box can be lowered into place from above, but one may stand behind a box that leaves later.
-- **How is weight divided among several supporters?** The spec doesn't say. It's divided in proportion to the area that touches each. Leverage and toppling aren't modeled.
-- **Does "beneath" need contact?** For the loading order it doesn't: nothing is slid under an overhang. For "sits on" it does: a box may hang over one that leaves earlier if there's a gap between them.
+- **Must a box be reachable from a door?** The spec only speaks of what is beneath a box, so only that is a rule. Every box can be lowered into place from above, but one may stand behind a box that leaves later, and in a full load with several stops some nearly always do. A rule against that would fit fewer boxes.
+- **How is weight divided among several supporters?** The spec doesn't say. It's divided in proportion to the area that touches each. Leverage isn't modeled.
+- **Must a stack balance?** The spec only asks for a share of support for each box. Overhangs add up, so a stack may topple even at 75%: boxes of equal weight and lengths 30, 40, 53, 70, 93 and 124 can be stacked in that order, with their weight centered outside the first. A `min_support` of 100 prevents that. The alternative is a rule about centers of gravity.
+- **Does "beneath" need contact?** For the loading order it doesn't: nothing is slid under an overhang. For "sits on" it does: a box may hang over one that leaves earlier if there's a gap between them. Most full loads with several stops have such a box, and the one under it can't be lifted straight out. The alternative is to refuse that too.
+- **Should a box be tried at more places than the corners below?** In about a quarter of full loads of mixed cartons, some leftover would fit in line with the sides of boxes that it doesn't touch. Trying those places would be slower.
 
 ## Rules that must always hold
 1. Every box is inside its container, in an orientation that it allows, and no two boxes intersect.

@@ -47,7 +47,7 @@ Use whole numbers in any units. Lengths go from 1 to 10^9, and weights from 0 to
 Containers are filled in the order that you list them, and each is used once.
 
 ## What you get
-`plan.loads` has a `Load` for each container that was used, with its `container_id`, `weight`, `volume()` and `placements`. The placements are in loading order, and each has the box's `id`, its `orientation`, the `space` that it fills and the boxes that it `rests_on`. x runs from the back wall along the container's length, y across it and z up. `load.weight_on(step)` is the weight on top of `load.placements[step]`.
+`plan.loads` has a `Load` for each container that was used, with its `container_id`, `weight`, `volume()` and `placements`. The placements are in loading order, and each has the box's `id`, its `orientation`, the `space` that it fills and the contacts that it `rests_on`. A contact's `step` is the lower box's position in `placements`, and not its id. x runs from the back wall along the container's length, y across it and z up. `load.weight_on(step)` is the weight on top of `load.placements[step]`.
 
 Each of `plan.leftovers` has an `id` and a `reason`. The checks come in this order, and the reason is from the attempt that got furthest, in any container.
 
@@ -61,7 +61,7 @@ Each of `plan.leftovers` has an `id` and a `reason`. The checks come in this ord
 | `:would_block(id)` | It would sit on that box, which leaves earlier |
 | `:would_crush(id)` | It would put that box over its load limit |
 
-The search is greedy, and keeps the best of five strategies. So **a box may be left over even though a cleverer arrangement would hold it.** A box's weight, and all that it carries, goes to the boxes under it in proportion to the area that touches each. Toppling, sliding and access from a door aren't modeled.
+The search is greedy, and keeps the best of five strategies. So **a box may be left over even though a cleverer arrangement, or a place that isn't a corner, would hold it.** A box's weight, and all that it carries, goes to the boxes under it in proportion to the area that touches each. Toppling, sliding and access from a door aren't modeled. Overhangs add up, so only a `min_support` of 100 makes sure that a stack balances.
 
 ## What's proved
 `pack` always returns, and never panics, for any input that its types allow. That leaves out running out of memory, and says nothing about how long it takes.
@@ -83,10 +83,11 @@ The proofs assume that Stet's standard library works as it says.
 The proofs would allow a search that put just one box in each container. So these are tested:
 - **That a box is only refused when no corner will take it,** which of the last four reasons it gets, and that a box that's named really would be sat on or crushed. tests/reasons.tests works out the corners of each finished load, and tries every waiting box at all of them.
 - **How full a container gets.** The tests fail if any percentage in the table below falls by more than about a tenth of a point. bench/cartons.tests has the small loads, and test/large_loads.stet has the large ones, which `stet test --scripts` runs.
+- **That equal boxes do no worse than plain rows,** where no limit on weight gets in the way.
 - **That the best strategy's plan is the one returned,** the order in which boxes are offered, and that leftovers are listed in the order of their ids.
-- **That `weight_on` isn't too high.**
+- **That `weight_on` isn't too high,** beyond the bounds above.
 
-tests/audit.tests also checks the proved rules on generated plans, cell by cell, with none of the package's own geometry. The times below aren't tested.
+tests/audit.tests also checks the proved rules on generated plans, cell by cell, with none of the package's own geometry. test/growth.stet checks how the time grows, but the times below aren't tested.
 
 ## What's checked as it runs
 A number outside its range, an empty list of orientations, or a step that `weight_on`'s load doesn't have is a panic in the code that supplied it.
@@ -97,7 +98,7 @@ bench/main.stet fills 20-foot containers with random cartons. These are its figu
 | Cargo | Full, with support alone | Full, with limits, stops and this side up | Time |
 |-|-|-|-|
 | 150 boxes of 20 kinds, one container | 83% | 78% | under 1 ms |
-| 10,000 different boxes, as many containers as they need | 78% | 71% | 0.4 to 2 s |
-| 10,000 different small parcels, one container | 76% | 53% | 2 to 12 s |
+| 10,000 different boxes, as many containers as they need | 78% | 71% | 0.5 to 1 s |
+| 10,000 different small parcels, one container | 76% | 53% | 2 to 7 s |
 
-The time grows with the square of the number of boxes in one container.
+The time grows with about the square of the number of boxes that are offered to one container. Each container is offered every box that's still waiting, so it also grows with the boxes times the containers.
