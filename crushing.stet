@@ -159,7 +159,6 @@ fn merge(edit pending: List<Share>, share: Share, most: Grains) {
   var at = pending.size
   while at > 0 and pending[at - 1].step > share.step { at -= 1 }
   if at > 0 and pending[at - 1].step == share.step {
-    proof share_is_alone(pending, at - 1)
     pending[at - 1].grains = min(pending[at - 1].grains + share.grains, most)
   } else {
     pending.insert(at, share)
@@ -175,10 +174,7 @@ fn take_on(edit carried: List<Int>, gains: [Share]) {
   claim carried.size == old carried.size
   claim every step in 0..carried.size { carried[step] == (old carried)[step] + gained(gains, step) }
 
-  for at, gain in gains {
-    proof share_is_gained(gains, at)
-    carried[gain.step] += gain.grains
-  }
+  for gain in gains { carried[gain.step] += gain.grains }
 }
 
 // The weight on top of the box at this step of the loading order, to the nearest unit.

@@ -168,7 +168,6 @@ fn find_spot(
     var best: (Orientation, Space)? = none, best_capacity: i128 = 0
     for at, orientation in box.orientations {
       invariant load.placements.is_empty() or load.is_in_the_way(box, reason)
-      invariant if best is some(spot) { box.orientations.has(spot.0) }
       invariant if load.placements.is_empty() {
         if best is some(spot) {
           spot.1.x == 0 and spot.1.y == 0 and fits_as(box, spot.0, load.container)

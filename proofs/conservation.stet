@@ -54,11 +54,7 @@ proof fn no_more_is_handed(rests_on: [Contact], amount: Int, step: Int) {
     == handed_past(rests_on, amount, step) + handed(rests_on, amount, step)
 
   whole = rests_on.sum(contact => contact.area)
-  prove every contact in rests_on { portion(amount, contact.area, whole) >= 0 }
-  if whole > 0 {
-    portions_add_up(rests_on, amount, whole)
-    prove rests_on.sum(contact => portion(amount, contact.area, whole)) <= amount
-  }
+  if whole > 0 { portions_add_up(rests_on, amount, whole) }
 }
 
 proof fn weight_never_grows(placements: [Placement], rests_on: [Contact], amount: Int, step: Int) {

@@ -70,16 +70,6 @@ spec fn rests_downward(placements: [Placement]) -> Bool {
   every step, placed in placements { are_on(placed.rests_on, step) }
 }
 
-proof fn share_is_gained(shares: [Share], at: Int) {
-  require 0 <= at < shares.size
-  claim shares[at].grains <= gained(shares, shares[at].step)
-}
-
-proof fn share_is_alone(shares: [Share], at: Int) {
-  require 0 <= at < shares.size, is_rising(shares)
-  claim shares[at].grains == gained(shares, shares[at].step)
-}
-
 // Rounding up twice never hands down less than rounding up once.
 proof fn charged_in_two(rests_on: [Contact], a: Int, b: Int, step: Int) {
   claim charged(rests_on, a + b, step) <= charged(rests_on, a, step) + charged(rests_on, b, step)
@@ -122,7 +112,6 @@ proof fn portion_is_covered(amount: Int, grains: Int, scale: Int, area: Int, who
   prove portion(amount, area, whole) * whole <= amount * area
   prove amount * area <= grains * area * scale
   prove grains * area <= rounded_up(grains, area, whole) * whole
-  prove grains * area * scale <= rounded_up(grains, area, whole) * whole * scale
 }
 
 proof fn handed_is_covered(rests_on: [Contact], amount: Int, grains: Int, scale: Int, step: Int) {
@@ -191,12 +180,7 @@ proof fn arriving_is_covered(
     .sum(above => charged(placements[above].rests_on, gained(gains, above), step))
 
   prove arriving(placements, rests_on, amount, step) <= counted * scale
-  if gained(gains, step) == added {
-    weight_never_grows(placements, rests_on, amount, step)
-  } else {
-    prove counted <= gained(gains, step)
-    prove counted * scale <= gained(gains, step) * scale
-  }
+  if gained(gains, step) == added { weight_never_grows(placements, rests_on, amount, step) }
 }
 
 proof fn new_box_is_borne(
