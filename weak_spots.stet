@@ -56,7 +56,7 @@ fn WeakSpots.learn(edit self, load: Load, rests_on: [Contact], id: Size) {
   proved require are_on(rests_on, load.placements.size)
   proved require any placed in load.placements { placed.id == id }
 
-  weak = load.placements.find_last_where(placed => placed.id == id) else never
+  weak: Size = load.placements.find_last_where(placed => placed.id == id) else never
 
   // These start at the weak box, since no weight gets to it from an earlier one.
   var reaching: List<F64> = [1.0]
