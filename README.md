@@ -87,7 +87,7 @@ The proofs would allow a search that put just one box in each container. So thes
 - **That the best strategy's plan is the one returned,** the order in which boxes are offered, and that leftovers are listed in the order of their ids.
 - **That `weight_on` isn't too high,** beyond the bounds above.
 
-tests/audit.tests also checks the proved rules on generated plans, cell by cell, with none of the package's own geometry. test/growth.stet checks how the time grows, but the times below aren't tested.
+tests/audit.tests also checks the proved rules on generated plans, cell by cell, with none of the package's own geometry. test/growth.sh checks how the time grows, but the times below aren't tested.
 
 ## What's checked as it runs
 A number outside its range, an empty list of orientations, or a step that `weight_on`'s load doesn't have is a panic in the code that supplied it.
@@ -101,4 +101,4 @@ bench/main.stet fills 20-foot containers with random cartons. These are its figu
 | 10,000 different boxes, as many containers as they need | 78% | 71% | 0.5 to 1 s |
 | 10,000 different small parcels, one container | 76% | 53% | 2 to 7 s |
 
-The time grows with about the square of the number of boxes that are offered to one container. Each container is offered every box that's still waiting, so it also grows with the boxes times the containers.
+The time grows with about the square of the number of boxes that are offered to one container, or somewhat faster if most of them are refused. Then twice the boxes can take 5 to 8 times as long. Each container is offered every box that's still waiting, so it also grows with the boxes times the containers.

@@ -31,7 +31,9 @@ fn Shortage.cargo(self, count: Size) -> (List<Box>, Container) {
   boxes = cartons(count)
   half_weight = boxes.sum(box => box.weight) / 2
   pallet = Box { length: 600, width: 240, height: 10, weight: 20, max_load: half_weight, stop: 2 }
-  low = Container { ..hold, height: count / 50 }
+
+  // This gets longer and not higher, since a load of very few layers has almost no corners to try.
+  low = Container { ..hold, length: count * 3 / 20, height: 80 }
   match self {
     :weak_pallet => ([pallet] + boxes, hold)
     :weak_cartons => (boxes.map(box => Box { ..box, max_load: count * 12 }), hold)
