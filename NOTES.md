@@ -1,11 +1,7 @@
 # Notes
 
 ## Open questions about the spec
-- **Must a box be reachable from a door?** The spec only speaks of what is beneath a box, so only that is a rule. Every box can be lowered into place from above, but one may stand behind a box that leaves later, and in a full load with several stops some nearly always do. A rule against that would fit fewer boxes.
-- **How is weight divided among several supporters?** The spec doesn't say. It's divided in proportion to the area that touches each. Leverage isn't modeled.
-- **Must a stack balance?** The spec only asks for a share of support for each box. Overhangs add up, so a stack may topple even at 75%: boxes of equal weight and lengths 30, 40, 53, 70, 93 and 124 can be stacked in that order, with their weight centered outside the first. A `min_support` of 100 prevents that. The alternative is a rule about centers of gravity.
-- **Does "beneath" need contact?** For the loading order it doesn't: nothing is slid under an overhang. For "sits on" it does: a box may hang over one that leaves earlier if there's a gap between them. Most full loads with several stops have such a box, and the one under it can't be lifted straight out. The alternative is to refuse that too.
-- **Should a box be tried at more places than the corners below?** In about a quarter of full loads of mixed cartons, some leftover would fit in line with the sides of boxes that it doesn't touch. Trying those places would be slower.
+- **May "would block" be worded differently in a job with no doors?** A reason has one text, and "it would sit on box 7" isn't true of a box that would stand in front of it. So it now reads "it would be in the way of box 7, which leaves earlier", door or no door. The alternative is a separate reason for containers with doors.
 
 ## Rules that must always hold
 1. Every box is inside its container, in an orientation that it allows, and no two boxes intersect.
@@ -14,16 +10,24 @@
 4. A box is loaded after everything beneath it.
 5. A box never sits on one that must leave earlier.
 6. No box is lost or packed twice: each is either placed or left over with a reason.
-7. No box is left over while a container that could take it stays empty.
+7. No box is left over while a container that could take it stays empty. One that won't let the box in couldn't take it.
 8. `pack` returns a plan for any input that its types allow.
+9. In a container with a door, every box is no wider and no taller than the door, as it's placed.
+10. In a container with a door, no box is in the way of one that's loaded after it, or that leaves at an earlier stop. So nothing is in a box's way when its turn comes to be loaded or unloaded.
+
+Box B is in box A's way if they overlap across the container's width, and B is above A (with or without a gap), is in front of it (they overlap in height, and B is nearer the door), or sticks out (its face toward the door is nearer the door than A's, by more than the reach). Touching isn't overlapping.
 
 ## Other rules
 - The same input always gives the same plan. Boxes that tie are offered in the caller's order.
 - The best plan is the one that places the most volume, and then the one with the fewest containers.
 - Later stops are offered first, so they tend to be at the back or the bottom. Stops are mixed only if that gives a better plan.
-- A cargo of equal boxes is all placed if it fits a container in plain rows, in one orientation, and no limit on weight gets in the way.
+- A cargo of equal boxes is all placed if it fits a container in plain rows, in one orientation that passes any door, and no limit on weight prevents it. That holds whatever the reach.
+- Boxes are unloaded lowest stop first, and within a stop, in the reverse of the loading order.
+- Nothing is slid under an overhang. Without a door, a box may hang over one that leaves earlier if there's a gap between them.
 - A box's load limit is the same whichever side is up, and doesn't count its own weight.
 - A share of weight is rounded up to 1/3,628,800 of a unit, but never to more than the whole weight. So a box that bears the whole of each box above it, as a pallet does, can be loaded exactly to its limit. One that bears part of a box's weight may be refused a box that would bring it exactly there.
 - A leftover's reason is true of the finished plan, and not just of the moment when it was first refused.
-- Boxes are only tried at corners. The first is at (0, 0, 0). Each box makes one on its top, and moves each corner that it covers out to its two far sides. A point isn't a corner if it has less room along some axis than the shortest side of the boxes that were waiting for that container. A corner with nothing under it still counts, since a later box may give it support.
+- "Won't pass the door" comes between too large and too heavy: the box fits some empty container, but none both holds it and lets it in, in one orientation. "Out of reach" comes between unsupported and would block, and names a box that would be in the leftover's way. With a door, "would block" names a box that leaves earlier, and that the leftover would be in the way of.
+- Boxes are tried at corners. The first is at (0, 0, 0). Each box makes one on its top, and moves each corner that it covers out to its two far sides. A point isn't a corner if it has less room along some axis than the shortest side of the boxes that were waiting for that container. A corner with nothing under it still counts, since a later box may give it support.
+- Where others stick out too far for a box at a corner, it's also tried just far enough nearer the door. No other places are tried.
 - A box has to allow at least one orientation.
