@@ -58,7 +58,7 @@ fn Corner.avoid(edit self, space: Space) {
 }
 
 // The space that its free distances span, obstacles included.
-fn Corner.reach(self) -> Space {
+fn Corner.span(self) -> Space {
   proved require @narrowest_way() > 0
 
   @space_for(Extent { length: @length, width: @width, height: @height })
@@ -161,8 +161,8 @@ pub fn Corners.fill(edit self, space: Space) {
     if corner.is_covered() {
       covered.push(corner.point)
     } else if corner.point.z == space.top() {
-      reach = corner.reach()
-      corner.footing = min(corner.footing + reach.area_on(space), reach.base_area())
+      span = corner.span()
+      corner.footing = min(corner.footing + span.area_on(space), span.base_area())
     }
   }
 
@@ -199,8 +199,8 @@ fn Corners.offer(edit self, point: Point) {
   }
 
   if corner.narrowest_way() < @thinnest { return }
-  reach = corner.reach()
-  corner.footing = if point.z == 0 { reach.base_area() } else { contact_area(@contacts(reach)) }
+  span = corner.span()
+  corner.footing = if point.z == 0 { span.base_area() } else { contact_area(@contacts(span)) }
   @open.insert(at, corner)
 }
 

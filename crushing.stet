@@ -18,7 +18,7 @@ pub data Share { step: Size, grains: Grains }
 // The weight that each box in the stack would gain, with a new one on these contacts.
 internal fn Load.gains_from(self, box: Box, rests_on: [Contact]) -> List<Share> fails Reason {
   proved require are_on(rests_on, @placements.size)
-  claim if fails reason { @is_in_the_way(box, reason) }
+  claim if fails reason { @is_to_blame(box, reason) }
 
   pass_down(@placements, @carried, rests_on, box.weight)
 }
@@ -26,7 +26,7 @@ internal fn Load.gains_from(self, box: Box, rests_on: [Contact]) -> List<Share> 
 // Whether the box at this step could take the whole of a new one's weight.
 internal fn Load.could_bear_all(self, step: Size, box: Box) -> Bool {
   proved require step < @placements.size
-  claim result or @is_in_the_way(box, :would_crush(@placements[step].id))
+  claim result or @is_to_blame(box, :would_crush(@placements[step].id))
 
   box.weight * grains_per_unit <= @spare_grains(step)
 }

@@ -160,14 +160,14 @@ fn find_spot(
   thinnest = box.thinnest_side()
   var reason = Reason.no_room
   for tried, corner in corners.open {
-    invariant if load.placements.is_empty() { tried == 0 } else { load.is_in_the_way(box, reason) }
+    invariant if load.placements.is_empty() { tried == 0 } else { load.is_to_blame(box, reason) }
 
     // A corner with nothing under it can do no more than turn :no_room into :unsupported.
     if corner.footing == 0 and reason is not :no_room { continue }
     if corner.narrowest_way() < thinnest { continue }
     var best: (Orientation, Space)? = none, best_capacity: i128 = 0
     for at, orientation in box.orientations {
-      invariant load.placements.is_empty() or load.is_in_the_way(box, reason)
+      invariant load.placements.is_empty() or load.is_to_blame(box, reason)
       invariant if load.placements.is_empty() {
         if best is some(spot) {
           spot.1.x == 0 and spot.1.y == 0 and fits_as(box, spot.0, load.container)

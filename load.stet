@@ -148,7 +148,7 @@ internal fn Load.add(
     if @weight + box.weight > @container.max_weight {
       reason is :too_heavy
     } else {
-      @is_in_the_way(box, reason)
+      @is_to_blame(box, reason)
         or (@placements.is_empty()
           and not (x == 0 and y == 0 and fits_as(box, orientation, @container)))
     }
@@ -211,7 +211,7 @@ internal fn Load.check_footing(self, box: Box, space: Space, rests_on: [Contact]
   }
 
   claim if fails reason {
-    @is_in_the_way(box, reason) or (@placements.is_empty() and space.z > 0)
+    @is_to_blame(box, reason) or (@placements.is_empty() and space.z > 0)
   }
 
   if not @is_supported(space, contact_area(rests_on)) { fail :unsupported }

@@ -147,7 +147,7 @@ spec fn weight_after(placements: [Placement], step: Int) -> Int {
 }
 
 // The reason blames the boxes in this load, and any box that it names could be to blame.
-internal spec fn Load.is_in_the_way(self, box: Box, reason: Reason) -> Bool {
+internal spec fn Load.is_to_blame(self, box: Box, reason: Reason) -> Bool {
   match reason {
     :no_container | :too_large | :too_heavy => false
     :no_room | :unsupported => not @placements.is_empty()
@@ -163,7 +163,7 @@ internal spec fn Load.is_in_the_way(self, box: Box, reason: Reason) -> Bool {
 internal spec fn Load.explains(self, box: Box, reason: Reason) -> Bool {
   if not is_small_enough(box, @container) { return reason is :too_large }
   if @weight + box.weight > @container.max_weight { return reason is :too_heavy }
-  @is_in_the_way(box, reason)
+  @is_to_blame(box, reason)
 }
 
 internal spec fn Load.has_terms_of(self, other: Load) -> Bool {

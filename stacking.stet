@@ -95,7 +95,7 @@ pub spec fn is_left_fairly(
       :too_heavy => fits_one
         and every id in 0..containers.size { not could_take(box, used, containers, id) }
       :no_room | :unsupported | :would_block(_) | :would_crush(_) => any load in used {
-        could_take(box, used, containers, load.container_id) and load.is_in_the_way(box, reason)
+        could_take(box, used, containers, load.container_id) and load.is_to_blame(box, reason)
       }
     }
 }

@@ -24,7 +24,7 @@ pub fn WeakSpots.new() -> WeakSpots { WeakSpots {} }
 // Fails when load.gains_from does, though it may name another of the boxes that would be crushed.
 pub fn WeakSpots.check_weight(edit self, load: Load, box: Box, rests_on: [Contact]) fails Reason {
   proved require are_on(rests_on, load.placements.size)
-  claim if fails reason { load.is_in_the_way(box, reason) }
+  claim if fails reason { load.is_to_blame(box, reason) }
 
   if @find_crushed(load, box, rests_on) is some(id) { fail :would_crush(id) }
   _ = load.gains_from(box, rests_on) catch reason {
@@ -37,7 +37,7 @@ pub fn WeakSpots.check_weight(edit self, load: Load, box: Box, rests_on: [Contac
 // that isn't known can only understate the weight.
 fn WeakSpots.find_crushed(self, load: Load, box: Box, rests_on: [Contact]) -> Size? {
   proved require are_on(rests_on, load.placements.size)
-  claim if result is some(id) { load.is_in_the_way(box, :would_crush(id)) }
+  claim if result is some(id) { load.is_to_blame(box, :would_crush(id)) }
 
   last = try rests_on.last()
   for weak, _ in try @fractions.get(last.step) {
