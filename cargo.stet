@@ -39,8 +39,18 @@ pub data Box {
   stop: Int = 1,
 }
 
+// An opening in the end that's opposite the back wall. It may be larger than that end.
+pub data Door { width: Length, height: Length }
+
 // The sizes are those of the inside, and max_weight is for the boxes alone.
-pub data Container { length: Length, width: Length, height: Length, max_weight: Weight = heaviest }
+pub data Container {
+  length: Length,
+  width: Length,
+  height: Length,
+  max_weight: Weight = heaviest,
+  // Without one, it's loaded from above.
+  door: Door? = none,
+}
 
 // A box's size along the container's length, width and height.
 pub data Extent { length: Length, width: Length, height: Length }
@@ -60,12 +70,25 @@ pub fn Box.volume(self) -> i128 { i128(@length) * @width * @height }
 
 internal fn Box.thinnest_side(self) -> Length { min(@length, min(@width, @height)) }
 
+internal fn Container.holds(self, extent: Extent) -> Bool {
+  extent.length <= @length and extent.width <= @width and extent.height <= @height
+}
+
+internal fn Container.lets_in(self, extent: Extent) -> Bool {
+  door = @door else return true
+  extent.width <= door.width and extent.height <= door.height
+}
+
 // Whether the box is small enough for the empty container, in some orientation that it allows.
 internal fn Box.fits_inside(self, container: Container) -> Bool {
+  @orientations.any(orientation => container.holds(@extent(orientation)))
+}
+
+// A box can't be turned once it's inside, so one orientation has to suit the container and its
+// door.
+internal fn Box.gets_inside(self, container: Container) -> Bool {
   @orientations.any(orientation => {
     extent = @extent(orientation)
-    extent.length <= container.length
-      and extent.width <= container.width
-      and extent.height <= container.height
+    container.holds(extent) and container.lets_in(extent)
   })
 }

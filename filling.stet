@@ -2,7 +2,7 @@
 
 import ./cargo { Box, Orientation }
 import ./corners { Corners, Sweep }
-import ./load { Load, Reason, closer, fits_as, is_small_enough }
+import ./load { Load, Reason, can_enter, closer, enters_as, fits_as, passes_as }
 import ./space { Space }
 import ./weak_spots { WeakSpots }
 
@@ -145,7 +145,9 @@ fn find_spot(
 ) -> (Orientation, Space) fails Reason {
   proved require corners.follow(load) and corners.thinnest <= box.thinnest_side()
   claim if succeeds {
-    box.orientations.has(result.0) and is_small_enough(box, load.container)
+    box.orientations.has(result.0)
+      and passes_as(box, result.0, load.container)
+      and can_enter(box, load.container)
   }
 
   claim if succeeds and load.placements.is_empty() {
@@ -155,6 +157,7 @@ fn find_spot(
   claim if fails reason { load.explains(box, reason) }
 
   if not box.fits_inside(load.container) { fail :too_large }
+  if not box.gets_inside(load.container) { fail :wont_pass_door }
   if not load.can_take_weight(box) { fail :too_heavy }
 
   thinnest = box.thinnest_side()
@@ -172,12 +175,12 @@ fn find_spot(
         if best is some(spot) {
           spot.1.x == 0 and spot.1.y == 0 and fits_as(box, spot.0, load.container)
         } else {
-          every done in box.orientations[..at] { not fits_as(box, done, load.container) }
+          every done in box.orientations[..at] { not enters_as(box, done, load.container) }
         }
       }
 
       extent = box.extent(orientation)
-      if not corner.has_room(extent) { continue }
+      if not corner.has_room(extent) or not load.container.lets_in(extent) { continue }
       if best is not none and corners.capacity(corner, extent) <= best_capacity { continue }
       space = corner.space_for(extent)
 

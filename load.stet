@@ -11,6 +11,8 @@ pub type Reason =
   | no_container
   // It's too large for the empty container, in every orientation that it allows.
   | too_large
+  // It fits the empty container, but only in orientations that don't pass the door.
+  | wont_pass_door
   // It would take the container over its max_weight.
   | too_heavy
   | no_room
@@ -26,6 +28,7 @@ Reason is Shown {
     match self {
       :no_container => "there are no containers"
       :too_large => "it's too large for any container"
+      :wont_pass_door => "it won't pass the door"
       :too_heavy => "it would put the container over its weight limit"
       :no_room => "no corner has room for it"
       :unsupported => "too little of its base would be supported"
@@ -43,11 +46,12 @@ internal fn closer(first: Reason, second: Reason) -> Reason {
 internal table checks_passed(reason: Reason) -> Int {
   :no_container   => 0
   :too_large      => 1
-  :too_heavy      => 2
-  :no_room        => 3
-  :unsupported    => 4
-  :would_block(_) => 5
-  :would_crush(_) => 6
+  :wont_pass_door => 2
+  :too_heavy      => 3
+  :no_room        => 4
+  :unsupported    => 5
+  :would_block(_) => 6
+  :would_crush(_) => 7
 }
 
 // Where a box touches one below it. The step is that box's position in the loading order.
@@ -76,6 +80,7 @@ pub type Load {
   claim every placed in @placements {
     is_within(placed.space, @container)
       and is_oriented(placed.box, placed.orientation, placed.space)
+      and passes_door(placed.space.width, placed.space.height, @container)
   }
 
   // No two boxes intersect, and each is loaded after everything beneath it.
@@ -131,7 +136,7 @@ internal fn Load.add(
   x: Position,
   y: Position,
 ) -> Space fails Reason {
-  proved require box.orientations.has(orientation)
+  proved require box.orientations.has(orientation) and passes_as(box, orientation, @container)
   claim @has_terms_of(old self)
   claim if succeeds {
     @placements.last() is some(placed)

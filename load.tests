@@ -113,6 +113,7 @@ test "loads are exact at the largest weights and areas" {
 const reasons_in_order: List<(Reason, Text)> = [
   (:no_container, "there are no containers"),
   (:too_large, "it's too large for any container"),
+  (:wont_pass_door, "it won't pass the door"),
   (:too_heavy, "it would put the container over its weight limit"),
   (:no_room, "no corner has room for it"),
   (:unsupported, "too little of its base would be supported"),

@@ -67,6 +67,24 @@ internal spec fn is_small_enough(box: Box, container: Container) -> Bool {
   any orientation in box.orientations { fits_as(box, orientation, container) }
 }
 
+spec fn passes_door(width: Int, height: Int, container: Container) -> Bool {
+  if container.door is some(door) { width <= door.width and height <= door.height } else { true }
+}
+
+internal spec fn passes_as(box: Box, orientation: Orientation, container: Container) -> Bool {
+  (_, width, height) = arranged(box, orientation)
+  passes_door(width, height, container)
+}
+
+internal spec fn enters_as(box: Box, orientation: Orientation, container: Container) -> Bool {
+  fits_as(box, orientation, container) and passes_as(box, orientation, container)
+}
+
+// The empty container both holds the box and lets it in, in one orientation.
+internal spec fn can_enter(box: Box, container: Container) -> Bool {
+  any orientation in box.orientations { enters_as(box, orientation, container) }
+}
+
 spec fn is_held_up(space: Space, earlier: [Placement], percent: Int) -> Bool {
   space.z == 0
     or 100 * earlier.sum(below => touching_area(space, below.space))
@@ -149,7 +167,7 @@ spec fn weight_after(placements: [Placement], step: Int) -> Int {
 // The reason blames the boxes in this load, and any box that it names could be to blame.
 internal spec fn Load.is_to_blame(self, box: Box, reason: Reason) -> Bool {
   match reason {
-    :no_container | :too_large | :too_heavy => false
+    :no_container | :too_large | :wont_pass_door | :too_heavy => false
     :no_room | :unsupported => not @placements.is_empty()
     :would_block(id) => any placed in @placements { placed.id == id and placed.box.stop < box.stop }
     :would_crush(id) => box.weight > 0 and any step, placed in @placements {
@@ -159,9 +177,10 @@ internal spec fn Load.is_to_blame(self, box: Box, reason: Reason) -> Bool {
 }
 
 // The reason is a fair one for keeping the box out of this load. An empty load has none for a box
-// that's small and light enough.
+// that can get in and is light enough.
 internal spec fn Load.explains(self, box: Box, reason: Reason) -> Bool {
   if not is_small_enough(box, @container) { return reason is :too_large }
+  if not can_enter(box, @container) { return reason is :wont_pass_door }
   if @weight + box.weight > @container.max_weight { return reason is :too_heavy }
   @is_to_blame(box, reason)
 }

@@ -11,7 +11,7 @@ part proofs/reasons
 
 import ./cargo
 import ./filling { Strategy, times_left }
-import ./load as loads { checks_passed, is_small_enough }
+import ./load as loads { can_enter, checks_passed, is_small_enough }
 import ./space
 
 pub type Length = cargo.Length
@@ -20,6 +20,7 @@ pub type Percent = cargo.Percent
 pub type Orientation = cargo.Orientation
 pub type Orientations = cargo.Orientations
 pub type Box = cargo.Box
+pub type Door = cargo.Door
 pub type Container = cargo.Container
 pub type Position = space.Position
 pub type Area = space.Area
@@ -65,10 +66,11 @@ pub spec fn are_as_given(
   }
 }
 
-// Whether this container, with what it has been given, is large enough and has the weight to spare.
+// Whether this container, with what it has been given, is large enough, lets the box in and has the
+// weight to spare.
 pub spec fn could_take(box: Box, used: [Load], containers: [Container], id: Int) -> Bool {
   0 <= id < containers.size
-    and is_small_enough(box, containers[id])
+    and can_enter(box, containers[id])
     and box.weight <= containers[id].max_weight
     and every load in used {
       if load.container_id == id { load.weight + box.weight <= containers[id].max_weight }
@@ -84,6 +86,7 @@ pub spec fn is_left_fairly(
   containers: [Container],
 ) -> Bool {
   fits_one = any container in containers { is_small_enough(box, container) }
+  enters_one = any container in containers { can_enter(box, container) }
   (every id in 0..containers.size {
     if could_take(box, used, containers, id) {
       any load in used { load.container_id == id }
@@ -92,7 +95,8 @@ pub spec fn is_left_fairly(
     and match reason {
       :no_container => containers.is_empty()
       :too_large => not containers.is_empty() and not fits_one
-      :too_heavy => fits_one
+      :wont_pass_door => fits_one and not enters_one
+      :too_heavy => enters_one
         and every id in 0..containers.size { not could_take(box, used, containers, id) }
       :no_room | :unsupported | :would_block(_) | :would_crush(_) => any load in used {
         could_take(box, used, containers, load.container_id) and load.is_to_blame(box, reason)

@@ -4,7 +4,7 @@
 import random
 import ./reasons { audit_reasons, sides }
 import stacking {
-  Box, Container, Load, Orientation, Percent, Placement, Plan, Reason, any_side_up, pack,
+  Box, Container, Door, Load, Orientation, Percent, Placement, Plan, Reason, any_side_up, pack,
 }
 
 fn audit(boxes: [Box], containers: [Container], min_support: Percent) -> ignorable Plan {
@@ -60,9 +60,14 @@ fn audit_load(load: Load, container: Container, min_support: Percent) {
     supporters.push(touched)
   }
 
+  if container.door is some(door) { audit_door(load, door) }
   audit_weights(load, supporters)
   expect load.weight == load.placements.sum(placed => placed.box.weight)
   expect load.weight <= container.max_weight
+}
+
+fn audit_door(load: Load, door: Door) {
+  expect load.placements.all(it => it.space.width <= door.width and it.space.height <= door.height)
 }
 
 // Each cell of contact takes an equal part of the weight. The margins are for the floats' own
@@ -111,6 +116,22 @@ test "small plans keep every rule" (
     width,
     height,
     max_weight,
+  })
+
+  audit(lots.flat_map(lot => lot.boxes()), containers, min_support)
+}
+
+test "small plans keep every rule, in a mix of containers with and without doors" (
+  lots: List<Lot>,
+  bins: List<(Side, Side, Side, u8, (Side, Side)?)>,
+  min_support: Percent,
+) {
+  containers = bins.map(((length, width, height, max_weight, opening)) => Container {
+    length,
+    width,
+    height,
+    max_weight,
+    door: opening.map(it => Door { width: it.0, height: it.1 }),
   })
 
   audit(lots.flat_map(lot => lot.boxes()), containers, min_support)

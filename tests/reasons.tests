@@ -32,11 +32,12 @@ fn progress(reason: Reason) -> Int {
   match reason {
     :no_container => 0
     :too_large => 1
-    :too_heavy => 2
-    :no_room => 3
-    :unsupported => 4
-    :would_block(_) => 5
-    :would_crush(_) => 6
+    :wont_pass_door => 2
+    :too_heavy => 3
+    :no_room => 4
+    :unsupported => 5
+    :would_block(_) => 6
+    :would_crush(_) => 7
   }
 }
 
@@ -136,9 +137,15 @@ fn Site.add(edit self, placed: Placement) {
 // All that stops the box from going in here. Each attempt is stopped by the first check that it
 // fails, and may name any box that it would harm.
 fn Site.refusals(self, box: Box) -> List<Reason> {
-  sizes = box.orientations.map(orientation => sides(box, orientation))
+  var sizes = box.orientations.map(orientation => sides(box, orientation))
   empty = Site { container: @container, min_support: @min_support, thinnest: @thinnest }
-  if not sizes.any(size => empty.has_room(block((0, 0, 0), size))) { return [:too_large] }
+  sizes.retain(size => empty.has_room(block((0, 0, 0), size)))
+  if sizes.is_empty() { return [:too_large] }
+  if @container.door is some(door) {
+    sizes.retain(size => size.1 <= door.width and size.2 <= door.height)
+  }
+
+  if sizes.is_empty() { return [:wont_pass_door] }
   if @stowed.sum(it => it.box.weight) + box.weight > @container.max_weight { return [:too_heavy] }
 
   var reasons: List<Reason> = [:no_room]
