@@ -5,6 +5,7 @@ pub const longest = 1_000_000_000
 pub const heaviest = 1_000_000_000_000
 
 pub type Length = Int where 1 <= it <= longest
+pub type Reach = Int where it >= 0
 pub type Weight = Int where 0 <= it <= heaviest
 
 // How much of a box's base has to rest on other boxes, unless it's on the floor.
@@ -40,7 +41,12 @@ pub data Box {
 }
 
 // An opening in the end that's opposite the back wall. It may be larger than that end.
-pub data Door { width: Length, height: Length }
+pub data Door {
+  width: Length,
+  height: Length,
+  // How far a loader can pass a box in over others. Without one, there's no limit.
+  reach: Reach? = none,
+}
 
 // The sizes are those of the inside, and max_weight is for the boxes alone.
 pub data Container {

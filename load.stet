@@ -18,7 +18,9 @@ pub type Reason =
   | no_room
   // There's room, but too little of its base would be supported.
   | unsupported
-  // It would sit on the box with this id, which leaves earlier.
+  // The box with this id would be in its way, as it's carried in from the door.
+  | out_of_reach(Size)
+  // It would sit on the box with this id, which leaves earlier, or be in its way to the door.
   | would_block(Size)
   // It would put the box with this id over its max_load.
   | would_crush(Size)
@@ -32,7 +34,8 @@ Reason is Shown {
       :too_heavy => "it would put the container over its weight limit"
       :no_room => "no corner has room for it"
       :unsupported => "too little of its base would be supported"
-      :would_block(id) => "it would sit on box {id}, which leaves earlier"
+      :out_of_reach(id) => "box {id} would be in its way"
+      :would_block(id) => "it would be in the way of box {id}, which leaves earlier"
       :would_crush(id) => "it would crush box {id}"
     }
   }
@@ -44,14 +47,15 @@ internal fn closer(first: Reason, second: Reason) -> Reason {
 }
 
 internal table checks_passed(reason: Reason) -> Int {
-  :no_container   => 0
-  :too_large      => 1
-  :wont_pass_door => 2
-  :too_heavy      => 3
-  :no_room        => 4
-  :unsupported    => 5
-  :would_block(_) => 6
-  :would_crush(_) => 7
+  :no_container    => 0
+  :too_large       => 1
+  :wont_pass_door  => 2
+  :too_heavy       => 3
+  :no_room         => 4
+  :unsupported     => 5
+  :out_of_reach(_) => 6
+  :would_block(_)  => 7
+  :would_crush(_)  => 8
 }
 
 // Where a box touches one below it. The step is that box's position in the loading order.
@@ -103,6 +107,15 @@ pub type Load {
     }
   }
 
+  // With a door, none is in the way of one that's loaded after it, or that leaves earlier.
+  claim every step, placed in @placements {
+    every other_step, other in @placements {
+      if other_step > step or other.box.stop < placed.box.stop {
+        not is_in_the_way(placed.space, other.space, @container)
+      }
+    }
+  }
+
   claim every step, placed in @placements {
     lists_contacts(placed.rests_on, placed.space, @placements[..step])
   }
@@ -128,6 +141,7 @@ internal fn Load.empty(container_id: Size, container: Container, min_support: Pe
 
 // Lowers a box from above until it meets the floor or another box, and leaves it there if the rules
 // allow. Since nothing can get under an earlier box, the order of these calls is a loading order.
+// With a door, the box also has to be able to get to that place from there.
 internal fn Load.add(
   edit self,
   id: Size,
@@ -204,7 +218,8 @@ internal fn Load.is_supported(self, space: Space, area: Int) -> Bool {
   space.z == 0 or i128(area) * 100 >= i128(space.base_area()) * @min_support
 }
 
-// Checks that the boxes at these contacts give a new one enough support, and don't leave before it.
+// Checks that the boxes at these contacts give a new one enough support, and don't leave before it,
+// and that it has access from any door.
 internal fn Load.check_footing(self, box: Box, space: Space, rests_on: [Contact]) fails Reason {
   proved require are_on(rests_on, @placements.size)
   claim if succeeds {
@@ -220,9 +235,26 @@ internal fn Load.check_footing(self, box: Box, space: Space, rests_on: [Contact]
   }
 
   if not @is_supported(space, contact_area(rests_on)) { fail :unsupported }
+  @check_access(box, space)
   for contact in rests_on {
     below = @placements[contact.step]
     if below.box.stop < box.stop { fail :would_block(below.id) }
+  }
+}
+
+// Checks that no box is in a new one's way, and that it's in the way of none that leaves earlier.
+fn Load.check_access(self, box: Box, space: Space) fails Reason {
+  door = @container.door else return
+
+  // The latest boxes are the likeliest to be in the way.
+  for placed in reverse @placements {
+    if placed.space.obstructs(space, door) { fail :out_of_reach(placed.id) }
+  }
+
+  for placed in reverse @placements {
+    if placed.box.stop < box.stop and space.obstructs(placed.space, door) {
+      fail :would_block(placed.id)
+    }
   }
 }
 

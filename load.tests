@@ -1,4 +1,4 @@
-import ./cargo { Length, any_side_up, heaviest, longest }
+import ./cargo { Door, Length, Reach, any_side_up, heaviest, longest }
 
 fn empty_van(min_support: Percent = 75) -> Load {
   Load.empty(0, Container { length: 20, width: 1, height: 4, max_weight: 100 }, min_support)
@@ -117,7 +117,8 @@ const reasons_in_order: List<(Reason, Text)> = [
   (:too_heavy, "it would put the container over its weight limit"),
   (:no_room, "no corner has room for it"),
   (:unsupported, "too little of its base would be supported"),
-  (:would_block(7), "it would sit on box 7, which leaves earlier"),
+  (:out_of_reach(5), "box 5 would be in its way"),
+  (:would_block(7), "it would be in the way of box 7, which leaves earlier"),
   (:would_crush(3), "it would crush box 3"),
 ]
 
@@ -185,4 +186,48 @@ test "a box may hang over one that leaves earlier, if there's a gap" {
   load.lower(Box { ..plank(3), height: 2, stop: 2 }, 0)
   load.lower(plank(1), 3)
   expect load.lower(Box { ..plank(4), stop: 2 }, 0) == 2
+}
+
+fn van_with_door(reach: Reach? = none) -> Load {
+  door = Door { width: 1, height: 4, reach }
+  Load.empty(0, Container { length: 20, width: 1, height: 4, door }, 75)
+}
+
+test "with a door, a box can't go behind one that's already in" {
+  var load = van_with_door()
+  load.lower(plank(2), 10)
+  expect load.lower(plank(2), 0) fails :out_of_reach(10)
+  expect load.lower(plank(2), 12) == 0
+}
+
+test "with a door, a box can't go in front of one that leaves earlier, or hang over it" {
+  var load = van_with_door()
+  load.lower(Box { ..plank(3), height: 2, stop: 2 }, 0)
+  load.lower(plank(1), 3)
+  expect load.lower(Box { ..plank(1), stop: 2 }, 9) fails :would_block(11)
+  expect load.lower(Box { ..plank(4), stop: 2 }, 0) fails :would_block(11)
+  expect load.lower(Box { ..plank(3), stop: 2 }, 0) == 2
+}
+
+test "a box is passed in over others as far as the reach, and no farther" {
+  var load = van_with_door(reach: 5)
+  load.lower(plank(10), 0)
+  expect load.lower(plank(2), 2) fails :out_of_reach(10)
+  expect load.lower(plank(2), 3) == 1
+}
+
+test "a box can't stick out so far that one which leaves earlier is out of reach" {
+  var load = van_with_door(reach: 5)
+  load.lower(Box { ..plank(2), stop: 2 }, 0)
+  load.lower(plank(2), 0)
+  expect load.lower(Box { ..plank(6), stop: 2 }, 2) fails :would_block(11)
+  expect load.lower(Box { ..plank(5), stop: 2 }, 2) == 0
+}
+
+test "with a door, out of reach comes between unsupported and would block" {
+  var load = van_with_door()
+  load.lower(plank(2), 0)
+  load.lower(Box { ..plank(2), height: 2 }, 10)
+  expect load.lower(Box { ..plank(4), stop: 2 }, 0) fails :unsupported
+  expect load.lower(Box { ..plank(2), stop: 2 }, 0) fails :out_of_reach(11)
 }

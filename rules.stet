@@ -85,6 +85,15 @@ internal spec fn can_enter(box: Box, container: Container) -> Bool {
   any orientation in box.orientations { enters_as(box, orientation, container) }
 }
 
+// Whether b is in a's way. Nothing is in a container with no door.
+spec fn is_in_the_way(b: Space, a: Space, container: Container) -> Bool {
+  door = container.door else return false
+  overlap(a.y, a.width, b.y, b.width) > 0
+    and ((overlap(a.x, a.length, b.x, b.length) > 0 and b.z > a.z)
+      or (overlap(a.z, a.height, b.z, b.height) > 0 and b.x > a.x)
+      or (door.reach is some(reach) and b.x + b.length > a.x + a.length + reach))
+}
+
 spec fn is_held_up(space: Space, earlier: [Placement], percent: Int) -> Bool {
   space.z == 0
     or 100 * earlier.sum(below => touching_area(space, below.space))
@@ -169,6 +178,8 @@ internal spec fn Load.is_to_blame(self, box: Box, reason: Reason) -> Bool {
   match reason {
     :no_container | :too_large | :wont_pass_door | :too_heavy => false
     :no_room | :unsupported => not @placements.is_empty()
+    :out_of_reach(id) => @container.door is not none
+      and any placed in @placements { placed.id == id }
     :would_block(id) => any placed in @placements { placed.id == id and placed.box.stop < box.stop }
     :would_crush(id) => box.weight > 0 and any step, placed in @placements {
       placed.id == id and weight_after(@placements, step) + box.weight > placed.box.max_load

@@ -1,6 +1,6 @@
 // The geometry of upright blocks inside a container.
 
-import ./cargo { Container, Extent, Length, longest }
+import ./cargo { Container, Door, Extent, Length, longest }
 
 pub type Position = Int where 0 <= it <= longest
 pub type Area = Int where 0 <= it <= longest * longest
@@ -33,6 +33,20 @@ internal fn Space.is_inside(self, container: Container) -> Bool {
 // Whether the two overlap when they're seen from above. Sharing an edge doesn't count.
 internal fn Space.shares_column(self, other: Space) -> Bool {
   @x < other.x_end() and other.x < @x_end() and @y < other.y_end() and other.y < @y_end()
+}
+
+// Whether the two overlap across the container's width.
+internal fn Space.shares_lane(self, other: Space) -> Bool {
+  @y < other.y_end() and other.y < @y_end()
+}
+
+// Whether a box here would keep the other from being carried in or out through the door.
+internal fn Space.obstructs(self, other: Space, door: Door) -> Bool {
+  if not @shares_lane(other) { return false }
+  is_above = @shares_column(other) and @z > other.z
+  is_in_front = @z < other.top() and other.z < @top() and @x > other.x
+  sticks_out = door.reach is some(reach) and @x_end() - other.x_end() > reach
+  is_above or is_in_front or sticks_out
 }
 
 // The area of this space's base that touches the top of another.

@@ -13,3 +13,19 @@ test area_on_cube {
   9, 9, 4 => 0
   4, 4, 5 => 0  // There's a gap.
 }
+
+fn obstructs_cube(x: Position, y: Position, z: Position, reach: Int?) -> Bool {
+  cube(x, y, z).obstructs(cube(4, 4, 4), Door { width: 4, height: 4, reach })
+}
+
+test obstructs_cube {
+  1, 7, 9, none  => true   // It's above, with a gap.
+  8, 4, 8, none  => false  // They only share an edge.
+  20, 1, 1, none => true   // It's in front.
+  20, 8, 4, 0    => false  // It's in the next lane.
+  0, 4, 4, 0     => false  // It's behind.
+  8, 4, 0, none  => false
+  8, 4, 0, 4     => false
+  8, 4, 0, 3     => true  // It sticks out, below.
+  8, 4, 9, 3     => true  // It sticks out, above.
+}

@@ -15,6 +15,7 @@ import ./load as loads { can_enter, checks_passed, is_small_enough }
 import ./space
 
 pub type Length = cargo.Length
+pub type Reach = cargo.Reach
 pub type Weight = cargo.Weight
 pub type Percent = cargo.Percent
 pub type Orientation = cargo.Orientation
@@ -98,9 +99,13 @@ pub spec fn is_left_fairly(
       :wont_pass_door => fits_one and not enters_one
       :too_heavy => enters_one
         and every id in 0..containers.size { not could_take(box, used, containers, id) }
-      :no_room | :unsupported | :would_block(_) | :would_crush(_) => any load in used {
-        could_take(box, used, containers, load.container_id) and load.is_to_blame(box, reason)
-      }
+      :no_room
+        | :unsupported
+        | :out_of_reach(_)
+        | :would_block(_)
+        | :would_crush(_) => any load in used {
+          could_take(box, used, containers, load.container_id) and load.is_to_blame(box, reason)
+        }
     }
 }
 

@@ -60,14 +60,27 @@ fn audit_load(load: Load, container: Container, min_support: Percent) {
     supporters.push(touched)
   }
 
-  if container.door is some(door) { audit_door(load, door) }
+  if container.door is some(door) { audit_door(load, door, owners) }
   audit_weights(load, supporters)
   expect load.weight == load.placements.sum(placed => placed.box.weight)
   expect load.weight <= container.max_weight
 }
 
-fn audit_door(load: Load, door: Door) {
-  expect load.placements.all(it => it.space.width <= door.width and it.space.height <= door.height)
+// Whatever is in a box's way is loaded after it, and leaves no later.
+fn audit_door(load: Load, door: Door, owners: Map<(Int, Int, Int), Int>) {
+  for step, placed in load.placements {
+    space = placed.space
+    expect space.width <= door.width and space.height <= door.height
+    face = space.x + space.length
+    for (x, y, z), other in owners {
+      if not (space.y <= y < space.y + space.width) { continue }
+      is_above = space.x <= x < face and z >= space.z + space.height
+      is_in_front = x >= face and space.z <= z < space.z + space.height
+      if is_above or is_in_front or (door.reach is some(reach) and x - face >= reach) {
+        expect other > step and load.placements[other].box.stop <= placed.box.stop
+      }
+    }
+  }
 }
 
 // Each cell of contact takes an equal part of the weight. The margins are for the floats' own
@@ -123,7 +136,7 @@ test "small plans keep every rule" (
 
 test "small plans keep every rule, in a mix of containers with and without doors" (
   lots: List<Lot>,
-  bins: List<(Side, Side, Side, u8, (Side, Side)?)>,
+  bins: List<(Side, Side, Side, u8, (Side, Side, Small?)?)>,
   min_support: Percent,
 ) {
   containers = bins.map(((length, width, height, max_weight, opening)) => Container {
@@ -131,7 +144,7 @@ test "small plans keep every rule, in a mix of containers with and without doors
     width,
     height,
     max_weight,
-    door: opening.map(it => Door { width: it.0, height: it.1 }),
+    door: opening.map(it => Door { width: it.0, height: it.1, reach: it.2 }),
   })
 
   audit(lots.flat_map(lot => lot.boxes()), containers, min_support)
@@ -184,6 +197,26 @@ test "crowded plans are tall, and meet each rule about stacking" {
   expect not reasons.has(:no_container)
     and not reasons.has(:too_large)
     and not reasons.has(:too_heavy)
+}
+
+test "crowded plans keep every rule behind a door" (
+  seed: u32,
+  reach: Small?,
+  min_support: Percent,
+) {
+  van = Container { ..crate, length: 14, door: Door { width: 4, height: 4, reach } }
+  audit(crowd(seed), [Container { ..van, max_weight: 150 }, van], min_support)
+}
+
+test "crowded plans behind a door meet each rule about it" {
+  var reasons = List<Reason>()
+  for seed in 0..20 {
+    van = Container { ..crate, door: Door { width: 4, height: 3, reach: seed % 5 } }
+    for leftover in audit(crowd(seed), [van], 75).leftovers { reasons.push(leftover.reason) }
+  }
+
+  expect reasons.has(:wont_pass_door) and reasons.any(it => it is :out_of_reach(_))
+  expect reasons.any(it => it is :would_block(_)) and reasons.any(it => it is :would_crush(_))
 }
 
 test "a pallet that's rated for all of its cargo never keeps a box out" (seed: u32) {

@@ -1,4 +1,4 @@
-import stacking { Box, Container, Door, Leftover, Plan, any_side_up, pack }
+import stacking { Box, Container, Door, Leftover, Plan, Reach, any_side_up, pack }
 
 fn carton(length: Int, width: Int, height: Int, stop: Int = 1) -> Box {
   Box { length, width, height, weight: 1, stop }
@@ -51,3 +51,36 @@ test "a container that won't let a box in doesn't count as one that could take i
   expect pack([lamp], [Container { ..locker, max_weight: 0 }]).leftovers
     == [Leftover { id: 0, reason: :wont_pass_door }]
 }
+
+// Its door is as large as its wall.
+fn van(length: Int, width: Int, height: Int, reach: Reach? = none) -> Container {
+  Container { length, width, height, door: Door { width, height, reach } }
+}
+
+// The id, x and z of each box in the first load, in the order of loading.
+fn spots(plan: Plan) -> List<(Int, Int, Int)> {
+  plan.loads[0].placements.map(placed => (placed.id, placed.space.x, placed.space.z))
+}
+
+test "the boxes for the last stop are loaded first, at the back" {
+  plan = pack([2, 1, 3].map(stop => carton(10, 10, 10, stop)), [van(30, 10, 10)])
+  expect spots(plan) == [(2, 0, 0), (0, 10, 0), (1, 20, 0)]
+}
+
+test "a place behind a taller box is out of reach" {
+  boxes = [carton(10, 10, 10, stop: 3), carton(10, 10, 20, stop: 2), carton(10, 10, 10)]
+  expect pack(boxes, [Container { ..van(20, 10, 20), door: none }]).leftovers == []
+  plan = pack(boxes, [van(20, 10, 20)])
+  expect spots(plan) == [(0, 0, 0), (1, 10, 0)]
+  expect plan.leftovers == [Leftover { id: 2, reason: :out_of_reach(1) }]
+}
+
+test "a box only hangs over one that leaves earlier if there's no door" {
+  lid = Box { ..carton(20, 10, 10, stop: 2), max_load: 0 }
+  boxes = [carton(15, 10, 20, stop: 2), carton(5, 10, 15), lid]
+  open_top = spots(pack(boxes, [Container { ..van(20, 10, 30), door: none }]))
+  expect open_top.sorted() == [(0, 0, 0), (1, 15, 0), (2, 0, 20)]
+  expect pack(boxes, [van(20, 10, 30)]).leftovers.size == 1
+}
+
+test "a reach is zero or more" { expect Reach.of(-1) is none and Reach.of(0) == 0 }

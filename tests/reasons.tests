@@ -36,8 +36,9 @@ fn progress(reason: Reason) -> Int {
     :too_heavy => 3
     :no_room => 4
     :unsupported => 5
-    :would_block(_) => 6
-    :would_crush(_) => 7
+    :out_of_reach(_) => 6
+    :would_block(_) => 7
+    :would_crush(_) => 8
   }
 }
 
@@ -67,6 +68,10 @@ fn Block.shadow_on(self, other: Block) -> Int {
 // Whether this is in the way of lowering the other into place.
 fn Block.hinders(self, other: Block) -> Bool { @shadow_on(other) > 0 and @to.2 > other.from.2 }
 
+fn Block.is_in_lane_of(self, other: Block) -> Bool {
+  max(@from.1, other.from.1) < min(@to.1, other.to.1)
+}
+
 const grains = 3_628_800
 
 data Stowed { id: Size, box: Box, block: Block, grains_on_top: i128 = 0 }
@@ -85,6 +90,14 @@ fn Site.has_room(self, block: Block) -> Bool {
     and block.to.1 <= @container.width
     and block.to.2 <= @container.height
     and not @stowed.any(it => it.block.hinders(block))
+}
+
+// Whether the first is in the way of carrying the second through a door. They mustn't intersect.
+fn Site.is_in_the_way(self, b: Block, a: Block) -> Bool {
+  door = @container.door else return false
+  path = Block { ..a, to: (@container.length, a.to.1, a.to.2) }
+  (b.hinders(a) or (b.hinders(path) and b.from.2 < a.to.2))
+    or (door.reach is some(reach) and b.is_in_lane_of(a) and b.to.0 - a.to.0 > reach)
 }
 
 // The area of the block's base that's on each box.
@@ -163,10 +176,14 @@ fn Site.refusals_at(self, box: Box, block: Block) -> List<Reason> {
     return [:unsupported]
   }
 
+  in_the_way = @stowed.filter(it => @is_in_the_way(it.block, block))
+  if not in_the_way.is_empty() { return in_the_way.map(it => Reason.out_of_reach(it.id)) }
+
   var blocked = List<Reason>(), crushed = List<Reason>()
   for step, gain in @gains(block, box.weight) {
     it = @stowed[step]
-    if areas[step] > 0 and it.box.stop < box.stop { blocked.push(:would_block(it.id)) }
+    is_on_or_before = areas[step] > 0 or @is_in_the_way(block, it.block)
+    if is_on_or_before and it.box.stop < box.stop { blocked.push(:would_block(it.id)) }
     if it.grains_on_top + gain > it.box.max_load * grains { crushed.push(:would_crush(it.id)) }
   }
 
