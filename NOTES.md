@@ -29,5 +29,5 @@ Box B is in box A's way if they overlap across the container's width, and B is a
 - A leftover's reason is true of the finished plan, and not just of the moment when it was first refused.
 - "Won't pass the door" comes between too large and too heavy: the box fits some empty container, but none both holds it and lets it in, in one orientation. "Out of reach" comes between unsupported and would block, and names a box that would be in the leftover's way. With a door, "would block" names a box that leaves earlier, and that the leftover would be in the way of.
 - Boxes are tried at corners. The first is at (0, 0, 0). Each box makes one on its top, and moves each corner that it covers out to its two far sides. A point isn't a corner if it has less room along some axis than the shortest side of the boxes that were waiting for that container. A corner with nothing under it still counts, since a later box may give it support.
-- Where others stick out too far for a box at a corner, it's also tried just far enough nearer the door. No other places are tried.
+- Where others stick out too far for a box that has room at a corner, it's also tried just far enough nearer the door, at the same height. If it's placed where there's no corner, it adds the corners that it would have by covering those in line behind it. No other places are tried.
 - A box has to allow at least one orientation.

@@ -166,6 +166,15 @@ pub fn Corners.fill(edit self, space: Space) {
     }
   }
 
+  // A box that isn't at a corner was moved toward the door. It stands in for one at the corners in
+  // line behind it, or nothing would be tried beside it or in front of it.
+  if not covered.has(Point { x: space.x, y: space.y, z: space.z }) {
+    for corner in @open {
+      point = corner.point
+      if point.x < space.x and point.y == space.y and point.z == space.z { covered.push(point) }
+    }
+  }
+
   @open.retain(corner => corner.narrowest_way() >= @thinnest)
   @offer(Point { x: space.x, y: space.y, z: space.top() })
   for point in covered {

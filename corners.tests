@@ -58,3 +58,9 @@ test "a gap that's too thin for any box isn't a corner" {
   corners.fill(Space { x: 0, y: 0, z: 0, length: 6, width: 7, height: 7 })
   expect corners.points() == [(6, 0, 0)]
 }
+
+test "a box that was moved toward the door moves the corner behind it out to its far sides" {
+  var corners = after_one_box(:back_first, Extent { length: 8, width: 8, height: 1 })
+  corners.fill(Space { x: 4, y: 0, z: 1, length: 2, width: 3, height: 2 })
+  expect corners.points() == [(0, 0, 1), (0, 3, 1), (4, 0, 3), (6, 0, 1)]
+}

@@ -1,7 +1,7 @@
 // The search that fills one container.
 
-import ./cargo { Box, Orientation }
-import ./corners { Corners, Sweep }
+import ./cargo { Box, Extent, Orientation }
+import ./corners { Corner, Corners, Sweep }
 import ./load { Load, Reason, can_enter, closer, enters_as, fits_as, passes_as }
 import ./space { Space }
 import ./weak_spots { WeakSpots }
@@ -161,12 +161,14 @@ fn find_spot(
   if not load.can_take_weight(box) { fail :too_heavy }
 
   thinnest = box.thinnest_side()
+  may_move = load.container.door?.reach is not none
   var reason = Reason.no_room
   for tried, corner in corners.open {
     invariant if load.placements.is_empty() { tried == 0 } else { load.is_to_blame(box, reason) }
 
-    // A corner with nothing under it can do no more than turn :no_room into :unsupported.
-    if corner.footing == 0 and reason is not :no_room { continue }
+    // A corner with nothing under it can do no more than turn :no_room into :unsupported, unless
+    // the box may be moved on from there.
+    if corner.footing == 0 and reason is not :no_room and not may_move { continue }
     if corner.narrowest_way() < thinnest { continue }
     var best: (Orientation, Space)? = none, best_capacity: i128 = 0
     for at, orientation in box.orientations {
@@ -182,19 +184,7 @@ fn find_spot(
       extent = box.extent(orientation)
       if not corner.has_room(extent) or not load.container.lets_in(extent) { continue }
       if best is not none and corners.capacity(corner, extent) <= best_capacity { continue }
-      space = corner.space_for(extent)
-
-      // Most attempts end here, without a search for their contacts.
-      if not load.is_supported(space, corner.footing) {
-        reason = closer(reason, :unsupported)
-        continue
-      }
-
-      rests_on = corners.contacts(space)
-      _ = {
-        load.check_footing(box, space, rests_on)
-        weak_spots.check_weight(load, box, rests_on)
-      } catch refusal {
+      space = try_corner(load, corners, edit weak_spots, box, corner, extent) catch refusal {
         reason = closer(reason, refusal)
         continue
       }
@@ -207,4 +197,38 @@ fn find_spot(
   }
 
   fail reason
+}
+
+// Tries a box at a corner that has room for it, and then nearer the door if others stick out too
+// far.
+fn try_corner(
+  load: Load,
+  corners: Corners,
+  edit weak_spots: WeakSpots,
+  box: Box,
+  corner: Corner,
+  extent: Extent,
+) -> Space fails Reason {
+  space = corner.space_for(extent)
+  {
+    // Most attempts end here, without a search for their contacts.
+    if not load.is_supported(space, corner.footing) { fail Reason.unsupported }
+    check_space(load, corners, edit weak_spots, box, space)
+  } catch refusal {
+    moved = load.within_reach(space) else fail refusal
+    check_space(load, corners, edit weak_spots, box, moved) catch other {
+      fail closer(refusal, other)
+    }
+
+    return moved
+  }
+
+  space
+}
+
+fn check_space(load: Load, corners: Corners, edit weak_spots: WeakSpots, box: Box, space: Space)
+    fails Reason {
+  rests_on = corners.contacts(space)
+  load.check_footing(box, space, rests_on)
+  weak_spots.check_weight(load, box, rests_on)
 }

@@ -258,6 +258,20 @@ fn Load.check_access(self, box: Box, space: Space) fails Reason {
   }
 }
 
+// If others stick out too far for a box in this space, returns the space that's just far enough
+// nearer the door, unless there's no room there.
+internal fn Load.within_reach(self, space: Space) -> Space? {
+  reach = try (try @container.door).reach
+  var front = 0
+  for placed in @placements {
+    if placed.space.shares_lane(space) { front = max(front, placed.space.x_end()) }
+  }
+
+  if front - space.x_end() <= reach { return none }
+  moved = Space { ..space, x: front - reach - space.length }
+  if landing_height(@placements, moved) <= moved.z { moved } else { none }
+}
+
 fn landing_height(placements: [Placement], column: Space) -> Position {
   proved require every placed in placements { placed.space.z + placed.space.height <= longest }
   claim every placed in placements {

@@ -84,3 +84,39 @@ test "a box only hangs over one that leaves earlier if there's no door" {
 }
 
 test "a reach is zero or more" { expect Reach.of(-1) is none and Reach.of(0) == 0 }
+
+const beam = Box { length: 100, width: 10, height: 10, weight: 1, stop: 2 }
+
+fn spot_on_beam(reach: Int?) -> (Int, Int, Int) {
+  spots(pack([beam, carton(10, 10, 10)], [van(100, 10, 20, reach)]))[1]
+}
+
+test spot_on_beam {
+  none                      => (1, 0, 10)
+  9_223_372_036_854_775_807 => (1, 0, 10)
+  90                        => (1, 0, 10)
+  89                        => (1, 1, 10)
+  30                        => (1, 60, 10)
+  0                         => (1, 90, 10)
+}
+
+test "all the space over a long box is used, as far back as the loader can reach" {
+  reach = each(0, 10, 30, 80)
+  count = (reach / 10 + 1) * 3 * 2
+  boxes = [Box { ..beam, width: 30 }] + List.filled(count, carton(10, 10, 10))
+  expect pack(boxes, [van(100, 30, 30, reach)]).leftovers == []
+}
+
+test "the reason is from the attempt that got further, at the corner or nearer the door" {
+  cube = carton(10, 10, 10)
+  expect pack(
+    [Box { ..beam, max_load: 0 }, Box { ..cube, max_load: 0 }],
+    [van(100, 10, 20, reach: 0)],
+  ).leftovers == [Leftover { id: 1, reason: :would_crush(0) }]
+
+  // The tall box only has room on the low one, and nearer the door it would be inside the beam.
+  tall = Box { ..carton(5, 10, 11), max_load: 0 }
+  boxes = [Box { ..cube, height: 9, stop: 3 }, beam, tall]
+  expect pack(boxes, [van(110, 10, 20, reach: 0)]).leftovers
+    == [Leftover { id: 2, reason: :out_of_reach(1) }]
+}

@@ -131,14 +131,33 @@ fn Site.open(edit self, point: Point) {
   if @is_roomy(point) { @corners.push_unique(point) }
 }
 
+// Where a box is tried, given the block that it would fill at a corner.
+fn Site.attempts(self, at_corner: Block) -> List<Block> {
+  reach = @container.door?.reach else return [at_corner]
+  in_lane = @stowed.filter(it => it.block.is_in_lane_of(at_corner))
+  ahead = in_lane.map(it => it.block.to.0 - at_corner.to.0).max() else 0
+  if ahead <= reach or not @has_room(at_corner) { return [at_corner] }
+
+  var moved = at_corner
+  moved.from.0 += ahead - reach
+  moved.to.0 += ahead - reach
+  [at_corner, moved]
+}
+
 fn Site.add(edit self, placed: Placement) {
   space = placed.space
   new = block((space.x, space.y, space.z), (space.length, space.width, space.height))
-  expect @corners.has(new.from)
+  size = (space.length, space.width, space.height)
+  expect @corners.any(corner => @attempts(block(corner, size)).has(new))
   for step, gain in @gains(new, placed.box.weight) { @stowed[step].grains_on_top += gain }
   @stowed.push(Stowed { id: placed.id, box: placed.box, block: new })
 
-  covered = @corners.filter(point => new.hinders(block(point, (1, 1, 1))))
+  is_moved = not @corners.has(new.from)
+  covered = @corners.filter(point => {
+    is_behind = point.0 < space.x and point.1 == space.y and point.2 == space.z
+    new.hinders(block(point, (1, 1, 1))) or (is_moved and is_behind)
+  })
+
   @corners = @corners.filter(point => @is_roomy(point))
   @open((new.from.0, new.from.1, new.to.2))
   for (x, y, z) in covered {
@@ -163,7 +182,9 @@ fn Site.refusals(self, box: Box) -> List<Reason> {
 
   var reasons: List<Reason> = [:no_room]
   for corner in @corners {
-    for size in sizes { reasons.append(@refusals_at(box, block(corner, size))) }
+    for size in sizes {
+      for attempt in @attempts(block(corner, size)) { reasons.append(@refusals_at(box, attempt)) }
+    }
   }
 
   reasons
