@@ -9,8 +9,8 @@ import ./space { Area, Position, Space }
 
 // Which corners are tried first: those nearest to the back wall, or to the floor. A sweep in rows
 // also starts from the floor, but turns equal boxes the same way where it can, so their tops are
-// level.
-pub type Sweep = back_first | floor_first | in_rows
+// level. A sweep in walls builds such rows from the back, as a door calls for.
+pub type Sweep = back_first | floor_first | in_rows | in_walls
 
 data Point { x: Position, y: Position, z: Position }
 
@@ -68,7 +68,7 @@ fn Corner.is_covered(self) -> Bool { @length == 0 or @width == 0 }
 
 pub type Corners {
   container: Container,
-  sweep: Sweep,
+  pub readonly sweep: Sweep,
   // The shortest side of any box. A corner with less room than this is closed.
   pub readonly thinnest: Length,
   // These are in the order of the sweep.
@@ -115,12 +115,11 @@ pub fn Corners.new(container: Container, sweep: Sweep, thinnest: Length) -> Corn
 // How well an orientation suits the corner: roughly how many boxes of this extent would fit in a
 // grid that starts there, or for a sweep in rows, in the whole container.
 pub fn Corners.capacity(self, corner: Corner, extent: Extent) -> i128 {
-  room: (Position, Position, Position) = match @sweep {
-    :back_first | :floor_first => (corner.length, corner.width, corner.height)
-    :in_rows => (@container.length, @container.width, @container.height)
+  match @sweep {
+    :back_first | :floor_first | :in_walls =>
+      extent.count_in(corner.length, corner.width, corner.height)
+    :in_rows => extent.count_in(@container.length, @container.width, @container.height)
   }
-
-  i128(room.0 / extent.length) * (room.1 / extent.width) * (room.2 / extent.height)
 }
 
 // Finds what a box would rest on, by looking only at the boxes whose tops are at its level.
@@ -215,7 +214,7 @@ fn Corners.offer(edit self, point: Point) {
 
 fn Sweep.rank(self, point: Point) -> (Int, Int, Int) {
   match self {
-    :back_first => (point.x, point.z, point.y)
+    :back_first | :in_walls => (point.x, point.z, point.y)
     :floor_first | :in_rows => (point.z, point.x, point.y)
   }
 }

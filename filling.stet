@@ -1,6 +1,6 @@
 // The search that fills one container.
 
-import ./cargo { Box, Extent, Orientation }
+import ./cargo { Box, Container, Extent, Orientation }
 import ./corners { Corner, Corners, Sweep }
 import ./load { Load, Reason, can_enter, closer, enters_as, fits_as, passes_as }
 import ./space { Space }
@@ -27,13 +27,19 @@ pub data Filling { load: Load, leftovers: List<Leftover> }
 pub type Priority = largest | sturdiest
 
 // No one greedy order suits all cargo. Offering the boxes for later stops first keeps each stop's
-// boxes together, so the strategies that do that come first, and win ties.
+// boxes together, so the general strategies that do that come first, and win ties.
 pub table Strategy | by_stop: Bool | priority: Priority | sweep: Sweep {
   walls_by_stop    | true          | :largest           | :back_first
   layers_by_stop   | true          | :sturdiest         | :floor_first
   mixed_walls      | false         | :sturdiest         | :back_first
   mixed_layers     | false         | :largest           | :floor_first
   plain_rows       | false         | :largest           | :in_rows
+  plain_walls      | true          | :largest           | :in_walls
+}
+
+// A job with no doors has plain_rows for its equal boxes, and would only be slowed by plain_walls.
+pub fn Strategy.suits(self, containers: [Container]) -> Bool {
+  self is not :plain_walls or containers.any(container => container.door is not none)
 }
 
 // Boxes with lower ranks are offered first.
@@ -132,8 +138,26 @@ fn place(edit load: Load, edit corners: Corners, edit weak_spots: WeakSpots, id:
   claim corners.follow(load) and corners.thinnest == old corners.thinnest
   claim if fails reason { load == old load and load.explains(box, reason) }
 
-  (orientation, space) = find_spot(load, corners, edit weak_spots, box)
+  (orientation, space) = find_spot_in_wall(load, corners, edit weak_spots, box)
+    else find_spot(load, corners, edit weak_spots, box)
   corners.fill(load.add(id, box, orientation, space.x, space.y))
+}
+
+// A sweep in walls only turns a box another way if no corner takes it as the rows lie. One that was
+// turned to fill the top of a wall could overhang it, and keep the next wall out.
+fn find_spot_in_wall(
+  load: Load,
+  corners: Corners,
+  edit weak_spots: WeakSpots,
+  box: Box,
+) -> (Orientation, Space)? {
+  proved require corners.follow(load) and corners.thinnest <= box.thinnest_side()
+
+  if corners.sweep is not :in_walls { return none }
+  orientation = try box.best_for_rows(load.container)
+  find_spot(load, corners, edit weak_spots, Box { ..box, orientations: [orientation] }) catch _ {
+    return none
+  }
 }
 
 // Finds the first corner that can take the box, and the orientation that suits that corner best.

@@ -13,10 +13,14 @@ fn volume_left(plan: Plan, boxes: [Box]) -> Int {
 test "the plan is the first that leaves the least volume, in the fewest containers" (
   samples: List<Sample>,
   count: Side,
+  has_door: Bool,
 ) {
   boxes = samples.map(sample => sample.box())
-  containers = List.filled(count, Container { length: 5, width: 4, height: 6 })
-  plans = Strategy.all.map(strategy => pack_by(strategy, boxes, containers, 75))
+  door: Door? = if has_door { Door { width: 4, height: 3, reach: 1 } } else { none }
+  containers = List.filled(count, Container { length: 5, width: 4, height: 6, door })
+  plans = Strategy.all
+    .filter(strategy => has_door or strategy is not :plain_walls)
+    .map(strategy => pack_by(strategy, boxes, containers, 75))
   expect plans.min_by(plan => (volume_left(plan, boxes), plan.loads.size))
     == pack(boxes, containers)
 }

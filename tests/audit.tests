@@ -4,7 +4,8 @@
 import random
 import ./reasons { audit_reasons, sides }
 import stacking {
-  Box, Container, Door, Load, Orientation, Percent, Placement, Plan, Reason, any_side_up, pack,
+  Box, Container, Door, Load, Orientation, Percent, Placement, Plan, Reach, Reason, any_side_up,
+  pack,
 }
 
 fn audit(boxes: [Box], containers: [Container], min_support: Percent) -> ignorable Plan {
@@ -236,32 +237,54 @@ test "a pallet that's rated for all of its cargo never keeps a box out" (seed: u
   expect plan.leftovers == []
 }
 
+fn some_box_and_bin(edit rng: random.Rng) -> (Box, Container) {
+  var orientations = copy any_side_up[..]
+  rng.shuffle(edit orientations)
+  box = Box {
+    length: 2 + rng.below(6),
+    width: 2 + rng.below(6),
+    height: 2 + rng.below(6),
+    weight: 1,
+    orientations: orientations[..1 + rng.below(6)],
+  }
+
+  bin = Container { length: 5 + rng.below(16), width: 5 + rng.below(16), height: 5 + rng.below(16) }
+
+  (box, bin)
+}
+
+fn count_in_rows(box: Box, bin: Container) -> Int {
+  var count = 0
+  for orientation in box.orientations {
+    (length, width, height) = sides(box, orientation)
+    if bin.door is some(door) and (width > door.width or height > door.height) { continue }
+    count = max(count, (bin.length / length) * (bin.width / width) * (bin.height / height))
+  }
+
+  count
+}
+
 test "equal boxes are all placed if they'd fit in plain rows, in any one orientation" (seed: u32) {
   var rng = random.new(seed)
   for _ in 0..10 {
-    var orientations = copy any_side_up[..]
-    rng.shuffle(edit orientations)
-    box = Box {
-      length: 2 + rng.below(6),
-      width: 2 + rng.below(6),
-      height: 2 + rng.below(6),
-      weight: 1,
-      orientations: orientations[..1 + rng.below(6)],
-    }
+    (box, bin) = some_box_and_bin(edit rng)
+    boxes = List.filled(count_in_rows(box, bin), box)
+    expect pack(boxes, [bin], 1 + rng.below(100)).leftovers.size == 0
+  }
+}
 
-    bin = Container {
-      length: 5 + rng.below(16),
-      width: 5 + rng.below(16),
-      height: 5 + rng.below(16),
-    }
+test "equal boxes in plain rows are all placed through a door, whatever its reach" (seed: u32) {
+  var rng = random.new(seed)
+  for _ in 0..10 {
+    (box, open_top) = some_box_and_bin(edit rng)
+    reach = if rng.below(4) == 0 { none } else { Reach.of(rng.below(8)) }
+    door = Door { width: 4 + rng.below(5), height: 4 + rng.below(5), reach }
+    bin = Container { ..open_top, door }
 
-    var count = 0
-    for orientation in box.orientations {
-      (length, width, height) = sides(box, orientation)
-      count = max(count, (bin.length / length) * (bin.width / width) * (bin.height / height))
-    }
-
-    expect pack(List.filled(count, box), [bin], 1 + rng.below(100)).leftovers.size == 0
+    // They needn't all leave at the same stop.
+    stops = 1 + rng.below(3)
+    boxes = List.filled_by(count_in_rows(box, bin), _ => Box { ..box, stop: rng.below(stops) })
+    expect pack(boxes, [bin], 1 + rng.below(100)).leftovers.size == 0
   }
 }
 

@@ -120,3 +120,9 @@ test "the reason is from the attempt that got further, at the corner or nearer t
   expect pack(boxes, [van(110, 10, 20, reach: 0)]).leftovers
     == [Leftover { id: 2, reason: :out_of_reach(1) }]
 }
+
+test "a 20-foot container takes 225 equal cartons, with no reach at all" {
+  door = Door { width: 2340, height: 2280, reach: 0 }
+  container = Container { length: 5898, width: 2352, height: 2393, door }
+  expect pack(List.filled(225, carton(600, 400, 400)), [container]).leftovers == []
+}
