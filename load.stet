@@ -209,6 +209,36 @@ pub fn Load.volume(self) -> i128 {
   total
 }
 
+// The boxes' ids in the order for unloading: the lowest stop first, and within a stop, the reverse
+// of the order for loading.
+pub fn Load.unloading_order(self) -> List<Size> {
+  claim result == @unloading_steps().map(step => @placements[step].id)
+
+  @unloading_steps().map(step => @placements[step].id)
+}
+
+fn Load.unloading_steps(self) -> List<Size> {
+  claim every step: Size {
+    result.count(it => it == step) == if step < @placements.size { 1 } else { 0 }
+  }
+
+  claim every step in result { step < @placements.size }
+  claim every turn, step in result {
+    every later in turn + 1..result.size { leaves_before(@placements, step, result[later]) }
+  }
+
+  // When a box's turn comes, nothing that's still inside is in its way.
+  claim every turn, step in result {
+    every later in turn + 1..result.size {
+      not is_in_the_way(@placements[result[later]].space, @placements[step].space, @container)
+    }
+  }
+
+  var steps: List<Size> = List.filled_by(@placements.size, step => step)
+  steps.sort_by(step => (@placements[step].box.stop, -step))
+  steps
+}
+
 internal fn Load.can_take_weight(self, box: Box) -> Bool {
   @weight + box.weight <= @container.max_weight
 }

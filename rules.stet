@@ -94,6 +94,13 @@ spec fn is_in_the_way(b: Space, a: Space, container: Container) -> Bool {
       or (door.reach is some(reach) and b.x + b.length > a.x + a.length + reach))
 }
 
+// The box at the first step has the lower stop, or has the same stop and was loaded later.
+spec fn leaves_before(placements: [Placement], first: Size, second: Size) -> Bool {
+  a = placements.get(first) else return false
+  b = placements.get(second) else return false
+  a.box.stop < b.box.stop or (a.box.stop == b.box.stop and first > second)
+}
+
 spec fn is_held_up(space: Space, earlier: [Placement], percent: Int) -> Bool {
   space.z == 0
     or 100 * earlier.sum(below => touching_area(space, below.space))

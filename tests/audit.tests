@@ -21,6 +21,7 @@ fn audit(boxes: [Box], containers: [Container], min_support: Percent) -> ignorab
     }
 
     audit_load(load, containers[load.container_id], min_support)
+    audit_unloading(load)
   }
 
   expect ids.sorted() == List.filled_by(boxes.size, id => id)
@@ -65,6 +66,14 @@ fn audit_load(load: Load, container: Container, min_support: Percent) {
   audit_weights(load, supporters)
   expect load.weight == load.placements.sum(placed => placed.box.weight)
   expect load.weight <= container.max_weight
+}
+
+fn audit_unloading(load: Load) {
+  var stops = load.placements.map(it => it.box.stop).sorted()
+  stops.dedup()
+  last_first = load.placements.reversed()
+  expect load.unloading_order()
+    == stops.flat_map(stop => last_first.filter(it => it.box.stop == stop).map(it => it.id))
 }
 
 // Whatever is in a box's way is loaded after it, and leaves no later.

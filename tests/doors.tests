@@ -1,4 +1,4 @@
-import stacking { Box, Container, Door, Leftover, Plan, Reach, any_side_up, pack }
+import stacking { Box, Container, Door, Leftover, Plan, Reach, Space, any_side_up, pack }
 
 fn carton(length: Int, width: Int, height: Int, stop: Int = 1) -> Box {
   Box { length, width, height, weight: 1, stop }
@@ -65,6 +65,7 @@ fn spots(plan: Plan) -> List<(Int, Int, Int)> {
 test "the boxes for the last stop are loaded first, at the back" {
   plan = pack([2, 1, 3].map(stop => carton(10, 10, 10, stop)), [van(30, 10, 10)])
   expect spots(plan) == [(2, 0, 0), (0, 10, 0), (1, 20, 0)]
+  expect plan.loads[0].unloading_order() == [1, 0, 2]
 }
 
 test "a place behind a taller box is out of reach" {
@@ -124,5 +125,34 @@ test "the reason is from the attempt that got further, at the corner or nearer t
 test "a 20-foot container takes 225 equal cartons, with no reach at all" {
   door = Door { width: 2340, height: 2280, reach: 0 }
   container = Container { length: 5898, width: 2352, height: 2393, door }
-  expect pack(List.filled(225, carton(600, 400, 400)), [container]).leftovers == []
+  plan = pack(List.filled(225, carton(600, 400, 400)), [container])
+  expect plan.leftovers == []
+  load = plan.loads[0]
+  expect load.unloading_order() == load.placements.map(placed => placed.id).reversed()
+}
+
+fn is_in_the_way(b: Space, a: Space, reach: Int) -> Bool {
+  is_above = a.x < b.x_end() and b.x < a.x_end() and b.z >= a.top()
+  is_in_front = a.z < b.top() and b.z < a.top() and b.x >= a.x_end()
+  a.y < b.y_end() and b.y < a.y_end() and (is_above or is_in_front or b.x_end() - a.x_end() > reach)
+}
+
+test "a van round of eight stops is unloaded without moving any other carton" {
+  var boxes = List<Box>()
+  for stop in 1..=8 {
+    boxes.grow_by(5, carton(600, 400, 400, stop))
+    boxes.grow_by(6, carton(400, 300, 300, stop))
+  }
+
+  door = Door { width: 1500, height: 1700, reach: 600 }
+  plan = pack(boxes, [Container { length: 3400, width: 1700, height: 1800, door }])
+  expect plan.leftovers == []
+  order = plan.loads[0].unloading_order()
+  expect order.map(id => boxes[id].stop) == boxes.map(box => box.stop)
+
+  var inside = Map.of(plan.loads[0].placements, placed => (placed.id, placed.space))
+  for id in order {
+    space = inside.swap_remove(id) else panic("each box is unloaded once")
+    expect not inside.any((_, other) => is_in_the_way(other, space, 600))
+  }
 }

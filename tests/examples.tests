@@ -64,6 +64,12 @@ test "the box for the later stop goes underneath, whatever the stops' numbers" {
   expect ids(pack([first, last], [shaft])) == [[1, 0]]
 }
 
+test "a load with no door is also unloaded by stop, and then from the last one in" {
+  boxes = [Int.max_value(), Int.min_value(), 1, 1].map(stop => Box { ..cube, stop })
+  plan = pack(boxes, [Container { ..shaft, length: 4 }])
+  expect ids(plan) == [[0, 2, 3, 1]] and plan.loads[0].unloading_order() == [1, 3, 2, 0]
+}
+
 test "the caller chooses how much support is enough" {
   post = Box { length: 1, width: 2, height: 2, weight: 1, stop: 2 }
   lid = Box { length: 2, width: 2, height: 1, weight: 1, max_load: 0 }
