@@ -1,7 +1,8 @@
 // The corners where the next box could go, which are made by the walls and by earlier boxes. This
 // only proposes positions, and Load.add decides.
 
-import ./cargo { Container, Extent, Length }
+import ./cargo { Container, Extent, Length, longest }
+import ./frontage { Frontage }
 import ./load {
   Contact, Load, are_apart, are_on, base_is_touched_once, contact_area, touching_area, are_in_order,
 }
@@ -28,6 +29,9 @@ pub type Corner {
   obstacles: List<Obstacle> = [],
   // No box here can have more of its base supported than this.
   pub readonly footing: Area = 0,
+  // With a door, no box can begin before this x at the corner's y and z, since another would be in
+  // its place or in front of it.
+  clear_from: Position = 0,
 }
 
 pub fn Corner.space_for(self, extent: Extent) -> Space {
@@ -66,6 +70,16 @@ fn Corner.span(self) -> Space {
 
 fn Corner.is_covered(self) -> Bool { @length == 0 or @width == 0 }
 
+// Takes note of a box that even the thinnest one at this corner would meet on its way to the door.
+fn Corner.look_past(edit self, space: Space, thinnest: Length) {
+  proved require space.x_end() <= longest
+
+  path = @space_for(Extent { length: longest, width: thinnest, height: thinnest })
+  if path.shares_lane(space) and path.shares_level(space) {
+    @clear_from = max(@clear_from, space.x_end())
+  }
+}
+
 pub type Corners {
   container: Container,
   pub readonly sweep: Sweep,
@@ -76,9 +90,12 @@ pub type Corners {
   // These are in the order of loading.
   filled: List<Space> = [],
   steps_by_top: Map<Int, List<Size>> = Map(),
+  // There's one if the container has a door with a reach.
+  pub readonly frontage: Frontage?,
 }
   claim every corner in @open { corner.narrowest_way() > 0 }
   claim are_apart(@filled)
+  claim every space in @filled { space.x_end() <= longest }
   claim every _, level in @steps_by_top {
     every i, step in level {
       step < @filled.size and every j in 0..i { level[j] < step }
@@ -107,7 +124,8 @@ pub fn Corners.new(container: Container, sweep: Sweep, thinnest: Length) -> Corn
   claim result.container == container and result.thinnest == thinnest
   claim result.filled.is_empty() and result.are_fresh()
 
-  var corners = Corners { container, sweep, thinnest }
+  frontage = container.door?.reach.map(reach => Frontage.new(reach))
+  var corners = Corners { container, sweep, thinnest, frontage }
   corners.offer(Point { x: 0, y: 0, z: 0 })
   corners
 }
@@ -122,8 +140,15 @@ pub fn Corners.capacity(self, corner: Corner, extent: Extent) -> i128 {
   }
 }
 
-// Finds what a box would rest on, by looking only at the boxes whose tops are at its level.
-pub fn Corners.contacts(self, space: Space) -> List<Contact> {
+// Whether every box is sure to be out of reach at the corner, and wherever it's moved from there.
+pub fn Corners.is_shut_in(self, corner: Corner) -> Bool {
+  corner.clear_from > corner.point.x
+    and not (@frontage is some(frontage) and frontage.could_move_to(corner.clear_from + @thinnest))
+}
+
+// Finds what a box would rest on, by looking only at the boxes whose tops are at its level. It's
+// inline because the search spends most of its time here.
+pub inline fn Corners.contacts(self, space: Space) -> List<Contact> {
   claim are_on(result, @filled.size)
 
   var found = List<Contact>()
@@ -153,6 +178,10 @@ pub fn Corners.fill(edit self, space: Space) {
 
   @steps_by_top.get_or_insert(space.top(), []).push(@filled.size)
   @filled.push(space)
+  if edit @frontage is some(frontage) { frontage.fill(space) }
+  if @container.door is not none {
+    for edit corner in @open { corner.look_past(space, @thinnest) }
+  }
 
   var covered = List<Point>()
   for edit corner in @open {
@@ -209,6 +238,10 @@ fn Corners.offer(edit self, point: Point) {
   if corner.narrowest_way() < @thinnest { return }
   span = corner.span()
   corner.footing = if point.z == 0 { span.base_area() } else { contact_area(@contacts(span)) }
+  if @container.door is not none {
+    for space in @filled { corner.look_past(space, @thinnest) }
+  }
+
   @open.insert(at, corner)
 }
 

@@ -1,3 +1,5 @@
+import ./cargo { Door, Reach }
+
 const crate = Container { length: 8, width: 8, height: 8 }
 
 fn Corners.points(self) -> List<(Int, Int, Int)> {
@@ -63,4 +65,17 @@ test "a box that was moved toward the door moves the corner behind it out to its
   var corners = after_one_box(:back_first, Extent { length: 8, width: 8, height: 1 })
   corners.fill(Space { x: 4, y: 0, z: 1, length: 2, width: 3, height: 2 })
   expect corners.points() == [(0, 0, 1), (0, 3, 1), (4, 0, 3), (6, 0, 1)]
+}
+
+test "a corner is shut in by a box in front of it, unless another could be moved past that" {
+  cases: List<(Reach?, Bool)> = [(none, true), (4, true), (3, false)]
+  for (reach, is_shut_in) in cases {
+    door = Door { width: 8, height: 8, reach }
+    var corners = Corners.new(Container { ..crate, door }, :back_first, 1)
+    corners.fill(Space { x: 0, y: 0, z: 0, length: 2, width: 8, height: 1 })
+    corners.fill(Space { x: 2, y: 0, z: 0, length: 2, width: 8, height: 2 })
+    corners.fill(Space { x: 4, y: 0, z: 0, length: 4, width: 8, height: 1 })
+    expect corners.open.filter(it => corners.is_shut_in(it)).map(it => it.point)
+      == if is_shut_in { [Point { x: 0, y: 0, z: 1 }] } else { [] }
+  }
 }

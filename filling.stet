@@ -1,8 +1,10 @@
 // The search that fills one container.
 
-import ./cargo { Box, Container, Extent, Orientation }
-import ./corners { Corner, Corners, Sweep }
-import ./load { Load, Reason, can_enter, closer, enters_as, fits_as, passes_as }
+import ./cargo { Box, Container, Orientation }
+import ./corners { Corners, Sweep }
+import ./load {
+  Load, Reason, can_enter, checks_passed, closer, contact_area, enters_as, fits_as, passes_as,
+}
 import ./space { Space }
 import ./weak_spots { WeakSpots }
 
@@ -185,7 +187,8 @@ fn find_spot(
   if not load.can_take_weight(box) { fail :too_heavy }
 
   thinnest = box.thinnest_side()
-  may_move = load.container.door?.reach is not none
+  has_door = load.container.door is not none
+  may_move = corners.frontage is not none
   var reason = Reason.no_room
   for tried, corner in corners.open {
     invariant if load.placements.is_empty() { tried == 0 } else { load.is_to_blame(box, reason) }
@@ -194,6 +197,14 @@ fn find_spot(
     // the box may be moved on from there.
     if corner.footing == 0 and reason is not :no_room and not may_move { continue }
     if corner.narrowest_way() < thinnest { continue }
+
+    // Behind a door most corners get shut in, and can do no more than give :out_of_reach.
+    if has_door
+        and checks_passed(reason) >= checks_passed(:out_of_reach(0))
+        and corners.is_shut_in(corner) {
+      continue
+    }
+
     var best: (Orientation, Space)? = none, best_capacity: i128 = 0
     for at, orientation in box.orientations {
       invariant load.placements.is_empty() or load.is_to_blame(box, reason)
@@ -208,9 +219,21 @@ fn find_spot(
       extent = box.extent(orientation)
       if not corner.has_room(extent) or not load.container.lets_in(extent) { continue }
       if best is not none and corners.capacity(corner, extent) <= best_capacity { continue }
-      space = try_corner(load, corners, edit weak_spots, box, corner, extent) catch refusal {
+      at_corner = corner.space_for(extent)
+      space = {
+        // Most attempts end here, without a search for their contacts.
+        if not load.is_supported(at_corner, corner.footing) { fail Reason.unsupported }
+        rests_on = corners.contacts(at_corner)
+        load.check_footing(box, at_corner, rests_on)
+        weak_spots.check_weight(load, box, rests_on)
+        at_corner
+      } catch refusal {
         reason = closer(reason, refusal)
-        continue
+        if not may_move { continue }
+        try_nearer_door(load, corners, edit weak_spots, box, at_corner, refusal) catch other {
+          reason = closer(reason, other)
+          continue
+        }
       }
 
       best = (orientation, space)
@@ -223,36 +246,31 @@ fn find_spot(
   fail reason
 }
 
-// Tries a box at a corner that has room for it, and then nearer the door if others stick out too
-// far.
-fn try_corner(
+// Tries a box again just far enough nearer the door, if others stick out too far for it in a space
+// that has room for it. Otherwise its refusal there stands.
+fn try_nearer_door(
   load: Load,
   corners: Corners,
   edit weak_spots: WeakSpots,
   box: Box,
-  corner: Corner,
-  extent: Extent,
+  space: Space,
+  refusal: Reason,
 ) -> Space fails Reason {
-  space = corner.space_for(extent)
-  {
-    // Most attempts end here, without a search for their contacts.
-    if not load.is_supported(space, corner.footing) { fail Reason.unsupported }
-    check_space(load, corners, edit weak_spots, box, space)
-  } catch refusal {
-    moved = load.within_reach(space) else fail refusal
-    check_space(load, corners, edit weak_spots, box, moved) catch other {
-      fail closer(refusal, other)
-    }
+  frontage = corners.frontage else fail refusal
+  moved = frontage.within_reach(space) else fail refusal
+  rests_on = corners.contacts(moved)
 
-    return moved
+  // The refusal is already at least as close as either of these would be.
+  if not load.is_supported(moved, contact_area(rests_on)) or not frontage.has_room(moved) {
+    fail refusal
   }
 
-  space
-}
+  {
+    load.check_footing(box, moved, rests_on)
+    weak_spots.check_weight(load, box, rests_on)
+  } catch other {
+    fail closer(refusal, other)
+  }
 
-fn check_space(load: Load, corners: Corners, edit weak_spots: WeakSpots, box: Box, space: Space)
-    fails Reason {
-  rests_on = corners.contacts(space)
-  load.check_footing(box, space, rests_on)
-  weak_spots.check_weight(load, box, rests_on)
+  moved
 }

@@ -249,8 +249,9 @@ internal fn Load.is_supported(self, space: Space, area: Int) -> Bool {
 }
 
 // Checks that the boxes at these contacts give a new one enough support, and don't leave before it,
-// and that it has access from any door.
-internal fn Load.check_footing(self, box: Box, space: Space, rests_on: [Contact]) fails Reason {
+// and that it has access from any door. It's inline because the search calls it for each attempt.
+internal inline fn Load.check_footing(self, box: Box, space: Space, rests_on: [Contact])
+    fails Reason {
   proved require are_on(rests_on, @placements.size)
   claim if succeeds {
     every contact in rests_on { box.stop <= @placements[contact.step].box.stop }
@@ -286,20 +287,6 @@ fn Load.check_access(self, box: Box, space: Space) fails Reason {
       fail :would_block(placed.id)
     }
   }
-}
-
-// If others stick out too far for a box in this space, returns the space that's just far enough
-// nearer the door, unless there's no room there.
-internal fn Load.within_reach(self, space: Space) -> Space? {
-  reach = try (try @container.door).reach
-  var front = 0
-  for placed in @placements {
-    if placed.space.shares_lane(space) { front = max(front, placed.space.x_end()) }
-  }
-
-  if front - space.x_end() <= reach { return none }
-  moved = Space { ..space, x: front - reach - space.length }
-  if landing_height(@placements, moved) <= moved.z { moved } else { none }
 }
 
 fn landing_height(placements: [Placement], column: Space) -> Position {

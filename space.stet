@@ -40,11 +40,14 @@ internal fn Space.shares_lane(self, other: Space) -> Bool {
   @y < other.y_end() and other.y < @y_end()
 }
 
+// Whether the two overlap in height.
+internal fn Space.shares_level(self, other: Space) -> Bool { @z < other.top() and other.z < @top() }
+
 // Whether a box here would keep the other from being carried in or out through the door.
 internal fn Space.obstructs(self, other: Space, door: Door) -> Bool {
   if not @shares_lane(other) { return false }
   is_above = @shares_column(other) and @z > other.z
-  is_in_front = @z < other.top() and other.z < @top() and @x > other.x
+  is_in_front = @shares_level(other) and @x > other.x
   sticks_out = door.reach is some(reach) and @x_end() - other.x_end() > reach
   is_above or is_in_front or sticks_out
 }
