@@ -256,6 +256,11 @@ fn try_nearer_door(
   space: Space,
   refusal: Reason,
 ) -> Space fails Reason {
+  proved require corners.follow(load)
+  claim if fails reason {
+    reason == refusal or load.placements.is_empty() or load.is_to_blame(box, reason)
+  }
+
   frontage = corners.frontage else fail refusal
   moved = frontage.within_reach(space) else fail refusal
   rests_on = corners.contacts(moved)

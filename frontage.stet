@@ -3,7 +3,7 @@
 //
 // This only proposes positions, and Load.add decides.
 
-import ./cargo { Reach }
+import ./cargo { Reach, longest }
 import ./space { Space }
 
 pub type Frontage {
@@ -11,10 +11,13 @@ pub type Frontage {
   // These are in the order of their faces toward the door, with the nearest to it last.
   spaces: List<Space> = [],
 }
+  claim every space in @spaces { space.x + space.length <= longest }
 
 pub fn Frontage.new(reach: Reach) -> Frontage { Frontage { reach } }
 
 pub fn Frontage.fill(edit self, space: Space) {
+  proved require space.x_end() <= longest
+
   @spaces.insert(@spaces.partition_point(other => other.x_end() <= space.x_end()), space)
 }
 

@@ -257,6 +257,7 @@ internal inline fn Load.check_footing(self, box: Box, space: Space, rests_on: [C
     every contact in rests_on { box.stop <= @placements[contact.step].box.stop }
   }
 
+  claim if succeeds { has_access(box, space, @placements, @container) }
   claim if succeeds and space.z > 0 {
     100 * rests_on.sum(contact => contact.area) >= @min_support * space.length * space.width
   }
@@ -275,6 +276,16 @@ internal inline fn Load.check_footing(self, box: Box, space: Space, rests_on: [C
 
 // Checks that no box is in a new one's way, and that it's in the way of none that leaves earlier.
 fn Load.check_access(self, box: Box, space: Space) fails Reason {
+  claim if succeeds { has_access(box, space, @placements, @container) }
+  claim if fails reason {
+    any placed in @placements {
+      (reason == :out_of_reach(placed.id) and is_in_the_way(placed.space, space, @container))
+        or (reason == :would_block(placed.id)
+          and placed.box.stop < box.stop
+          and is_in_the_way(space, placed.space, @container))
+    }
+  }
+
   door = @container.door else return
 
   // The latest boxes are the likeliest to be in the way.

@@ -94,6 +94,14 @@ spec fn is_in_the_way(b: Space, a: Space, container: Container) -> Bool {
       or (door.reach is some(reach) and b.x + b.length > a.x + a.length + reach))
 }
 
+// No earlier box is in this one's way, and it's in the way of none that leaves before it.
+spec fn has_access(box: Box, space: Space, earlier: [Placement], container: Container) -> Bool {
+  every placed in earlier {
+    not is_in_the_way(placed.space, space, container)
+      and if placed.box.stop < box.stop { not is_in_the_way(space, placed.space, container) }
+  }
+}
+
 // The box at the first step has the lower stop, or has the same stop and was loaded later.
 spec fn leaves_before(placements: [Placement], first: Size, second: Size) -> Bool {
   a = placements.get(first) else return false
