@@ -21,7 +21,7 @@ Box B is in box A's way if they overlap across the container's width, and B is a
 - The same input always gives the same plan. Boxes that tie are offered in the caller's order.
 - The best plan is the one that places the most volume, and then the one with the fewest containers.
 - Later stops are offered first, so they tend to be at the back or the bottom. Stops are mixed only if that gives a better plan.
-- A cargo of equal boxes is all placed if it fits a container in plain rows, in one orientation that passes any door, and no limit on weight prevents it. That holds whatever the reach.
+- A cargo of equal boxes is all placed if it fits a container in plain rows, in one orientation that passes any door, and no limit on weight prevents it. That holds whatever the reach. With a door, it also holds of rows that are only as high as the load limit allows.
 - Boxes are unloaded lowest stop first, and within a stop, in the reverse of the loading order.
 - Nothing is slid under an overhang. Without a door, a box may hang over one that leaves earlier if there's a gap between them.
 - A box's load limit is the same whichever side is up, and doesn't count its own weight.

@@ -61,13 +61,6 @@ pub data Container {
 // A box's size along the container's length, width and height.
 pub data Extent { length: Length, width: Length, height: Length }
 
-// How many of these fit in plain rows, in a room of this size.
-internal fn Extent.count_in(self, length: Size, width: Size, height: Size) -> i128 {
-  proved require length <= longest and width <= longest and height <= longest
-
-  i128(length / @length) * (width / @width) * (height / @height)
-}
-
 internal fn Box.extent(self, orientation: Orientation) -> Extent {
   match orientation {
     :upright => Extent { length: @length, width: @width, height: @height }
@@ -106,14 +99,17 @@ internal fn Box.gets_inside(self, container: Container) -> Bool {
   })
 }
 
-// Of the orientations that pass any door, the first that fits the most such boxes in plain rows.
+// Of the orientations that pass any door, the first that fits the most such boxes in plain rows,
+// stacked no higher than their load limit allows.
 internal fn Box.best_for_rows(self, container: Container) -> Orientation? {
   claim if result is some(orientation) { @orientations.has(orientation) }
 
   var best: Orientation? = none, most: i128 = 0
   for orientation in @orientations {
     extent = @extent(orientation)
-    count = extent.count_in(container.length, container.width, container.height)
+    var layers = container.height / extent.height
+    if @weight > 0 { layers = min(layers, 1 + @max_load / @weight) }
+    count = i128(container.length / extent.length) * (container.width / extent.width) * layers
     if count > most and container.lets_in(extent) {
       best = orientation
       most = count

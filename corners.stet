@@ -133,11 +133,12 @@ pub fn Corners.new(container: Container, sweep: Sweep, thinnest: Length) -> Corn
 // How well an orientation suits the corner: roughly how many boxes of this extent would fit in a
 // grid that starts there, or for a sweep in rows, in the whole container.
 pub fn Corners.capacity(self, corner: Corner, extent: Extent) -> i128 {
-  match @sweep {
-    :back_first | :floor_first | :in_walls =>
-      extent.count_in(corner.length, corner.width, corner.height)
-    :in_rows => extent.count_in(@container.length, @container.width, @container.height)
+  room: (Position, Position, Position) = match @sweep {
+    :back_first | :floor_first | :in_walls => (corner.length, corner.width, corner.height)
+    :in_rows => (@container.length, @container.width, @container.height)
   }
+
+  i128(room.0 / extent.length) * (room.1 / extent.width) * (room.2 / extent.height)
 }
 
 // Whether every box is sure to be out of reach at the corner, and wherever it's moved from there.

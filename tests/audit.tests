@@ -267,7 +267,8 @@ fn count_in_rows(box: Box, bin: Container) -> Int {
   for orientation in box.orientations {
     (length, width, height) = sides(box, orientation)
     if bin.door is some(door) and (width > door.width or height > door.height) { continue }
-    count = max(count, (bin.length / length) * (bin.width / width) * (bin.height / height))
+    layers = min(bin.height / height, 1 + box.max_load / box.weight)
+    count = max(count, (bin.length / length) * (bin.width / width) * layers)
   }
 
   count
@@ -285,7 +286,8 @@ test "equal boxes are all placed if they'd fit in plain rows, in any one orienta
 test "equal boxes in plain rows are all placed through a door, whatever its reach" (seed: u32) {
   var rng = random.new(seed)
   for _ in 0..10 {
-    (box, open_top) = some_box_and_bin(edit rng)
+    (sturdy, open_top) = some_box_and_bin(edit rng)
+    box = if rng.below(3) == 0 { Box { ..sturdy, max_load: rng.below(4) } } else { sturdy }
     reach = if rng.below(4) == 0 { none } else { Reach.of(rng.below(8)) }
     door = Door { width: 4 + rng.below(5), height: 4 + rng.below(5), reach }
     bin = Container { ..open_top, door }
