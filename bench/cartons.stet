@@ -2,9 +2,11 @@
 // Sizes are in millimeters and weights in grams.
 
 import random
-import stacking { Box, Container, any_side_up, pack, this_side_up }
+import stacking { Box, Container, Door, any_side_up, pack, this_side_up }
 
 const twenty_foot = Container { length: 5870, width: 2330, height: 2200 }
+
+pub const end_door = Door { width: 2320, height: 2100, reach: 1000 }
 
 pub data Cargo {
   name: Str,
@@ -15,6 +17,7 @@ pub data Cargo {
   // Whether boxes have load limits, stops and a side that has to be up.
   has_rules: Bool = false,
   containers: Size = 1,
+  door: Door? = none,
   runs: Int = 1,
 }
 
@@ -55,7 +58,7 @@ pub data Outcome { placed: Int, percent_full: F64 }
 pub fn Cargo.outcome(self) -> Outcome {
   var filled = 0.0, placed = 0
   for seed in 0..@runs {
-    plan = pack(@boxes(seed), List.filled(@containers, twenty_foot))
+    plan = pack(@boxes(seed), List.filled(@containers, Container { ..twenty_foot, door: @door }))
     for load in plan.loads {
       placed += load.placements.size
       filled += F64(load.volume()) / F64(plan.loads.size)

@@ -18,3 +18,23 @@ test "a container of cartons gets as full as it used to" {
     expect cargo.outcome().percent_full >= least
   }
 }
+
+const least_percents_with_door: List<(Int, Bool, Int, F64)> = [
+  // kinds, has_rules, reach, percent
+  (20, false, 1000, 74.3),
+  (150, false, 1000, 66.2),
+  (20, true, 1000, 67.1),
+  (150, true, 1000, 57.5),
+  (20, false, 0, 73.9),
+  (150, false, 0, 64.9),
+  (20, true, 0, 65.5),
+  (150, true, 0, 52.8),
+]
+
+test "a container with a door gets as full as it used to" {
+  for (kinds, has_rules, reach, least) in least_percents_with_door {
+    door = Door { ..end_door, reach }
+    cargo = Cargo { name: "", count: 150, kinds, longest_side: 1000, has_rules, door, runs: 30 }
+    expect cargo.outcome().percent_full >= least
+  }
+}

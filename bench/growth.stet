@@ -2,7 +2,7 @@
 // packs some cargo and then four times as much, and compares the times, so it suits any machine.
 
 import random
-import stacking { Box, Container, pack }
+import stacking { Box, Container, Door, pack }
 
 // A square would be 16 times as slow, and a cube 64.
 const most_times_slower = 32
@@ -25,7 +25,7 @@ fn cartons(count: Size) -> List<Box> {
 
 // The slow cases are those where many boxes are refused, so there's one for each way to refuse
 // them.
-type Shortage = weak_pallet | weak_cartons | low_roof | low_weight_limit | many_stops
+type Shortage = weak_pallet | weak_cartons | low_roof | low_weight_limit | many_stops | behind_door
 
 fn Shortage.cargo(self, count: Size) -> (List<Box>, Container) {
   boxes = cartons(count)
@@ -40,6 +40,10 @@ fn Shortage.cargo(self, count: Size) -> (List<Box>, Container) {
     :low_roof => (boxes, low)
     :low_weight_limit => (boxes, Container { ..hold, max_weight: half_weight })
     :many_stops => (boxes.map(box => Box { ..box, stop: box.weight }), low)
+    :behind_door => (
+      boxes.map(box => Box { ..box, stop: box.weight % 3 }),
+      Container { ..low, door: Door { width: low.width, height: low.height, reach: 30 } },
+    )
   }
 }
 
