@@ -1,6 +1,7 @@
-// Loads a small van for a round with two stops. Sizes are in centimeters and weights in kilograms.
+// Loads a small van through its door, for a round with two stops. Sizes are in centimeters and
+// weights in kilograms.
 
-import stacking { Box, Container, any_side_up, pack }
+import stacking { Box, Container, Door, any_side_up, pack }
 
 const goods: List<(Text, Box)> = [
   ("fridge", Box { length: 60, width: 60, height: 130, weight: 55, max_load: 0, stop: 2 }),
@@ -14,7 +15,8 @@ const goods: List<(Text, Box)> = [
 ]
 
 fn main() {
-  van = Container { length: 120, width: 120, height: 140, max_weight: 500 }
+  door = Door { width: 110, height: 135, reach: 60 }
+  van = Container { length: 120, width: 120, height: 140, max_weight: 500, door }
   plan = pack(goods.map(((_, box)) => box), [van], min_support: 80)
 
   for load in plan.loads {
@@ -24,6 +26,9 @@ fn main() {
       position = "at ({at.x}, {at.y}, {at.z}), {placed.orientation}"
       Console.print("  {label(placed.id)} {position}, carrying {load.weight_on(step)} kg")
     }
+
+    Console.print("It's unloaded in this order:")
+    for id in load.unloading_order() { Console.print("  {label(id)} at stop {goods[id].1.stop}") }
   }
 
   for leftover in plan.leftovers {
