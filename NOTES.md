@@ -2,6 +2,7 @@
 
 ## Open questions about the spec
 - **May "would block" be worded differently in a job with no doors?** A reason has one text, and "it would sit on box 7" isn't true of a box that would stand in front of it. So it now reads "it would be in the way of box 7, which leaves earlier", door or no door. The alternative is a separate reason for containers with doors.
+- **Is a box also tried nearer the door from a corner that has no room for it?** It isn't. Trying those too changed the fullness of the benchmark's small loads by at most 0.2 of a point, and took longer.
 
 ## Rules that must always hold
 1. Every box is inside its container, in an orientation that it allows, and no two boxes intersect.

@@ -1,6 +1,6 @@
 # stacking
 
-A Stet package that places boxes in containers, with rules for support, crushing and which side is up. It returns each box's position, an order for loading, and the reason that each leftover box was rejected.
+A Stet package that places boxes in containers, with rules for support, crushing and which side is up. It returns each box's position, orders for loading and unloading, and the reason that each leftover box was rejected.
 
 Add it to your program with `stet add PATH/TO/THIS/FOLDER local/stacking`.
 
@@ -31,10 +31,10 @@ Put box 0 at (0, 0, 30), upright
 Box 1 stays behind: it would crush box 0
 ```
 
-demo/main.stet is a longer example, with a van and two stops.
+demo/main.stet is a longer example, with a van that has a door, and two stops.
 
 ## What you give it
-Use whole numbers in any units. Lengths go from 1 to 10^9, and weights from 0 to 10^12. A number outside its range is a panic, so check outside input with `Length.of(n)`, `Weight.of(n)` or `Percent.of(n)`. A box's or a container's id is its position in your list.
+Use whole numbers in any units. Lengths go from 1 to 10^9, and weights from 0 to 10^12. A number outside its range is a panic, so check outside input with `Length.of(n)`, `Weight.of(n)`, `Reach.of(n)` or `Percent.of(n)`. A box's or a container's id is its position in your list.
 
 | Input | Meaning | Default |
 |-|-|-|
@@ -42,12 +42,30 @@ Use whole numbers in any units. Lengths go from 1 to 10^9, and weights from 0 to
 | `Box.orientations` | `this_side_up`, `any_side_up`, or your own list of `:upright`, `:on_side` and `:on_end` and their `_turned` forms | `this_side_up` |
 | `Box.stop` | Where it's unloaded. Lower numbers leave earlier | 1 |
 | `Container.max_weight` | The most that its boxes can weigh | 10^12 |
+| `Container.door` | A `Door { width, height }` in the end opposite the back wall. It may be larger than that end | None, so it's loaded from above |
+| `Door.reach` | How far a loader can pass a box in over others, 0 or more | No limit |
 | `min_support` | The percentage of a box's base that has to rest on other boxes, from 1 to 100 | 75 |
 
-Containers are filled in the order that you list them, and each is used once.
+Containers are filled in the order that you list them, and each is used once. A job may mix containers with and without doors.
+
+### Doors
+```stet
+door = Door { width: 1500, height: 1700, reach: 600 }
+van = Container { length: 3400, width: 1700, height: 1800, door }
+```
+A box passes the door if, as it's placed, it's no wider and no taller than the door. **The door's place in the wall, and turning a box once it's inside, aren't modeled.**
+
+In a container with a door, no box is in the way of one that's loaded after it, or that leaves at an earlier stop. Box B is in box A's way if they overlap across the container's width, and any of these is true. Touching isn't overlapping.
+- B is above: they overlap along the length and B is higher, with or without a gap.
+- B is in front: they overlap in height and B is nearer the door.
+- B sticks out: its face toward the door is nearer the door than A's, by more than the reach.
+
+Where others stick out too far for a box that has room at a corner, it's also tried just far enough nearer the door.
 
 ## What you get
 `plan.loads` has a `Load` for each container that was used, with its `container_id`, `weight`, `volume()` and `placements`. The placements are in loading order, and each has the box's `id`, its `orientation`, the `space` that it fills and the contacts that it `rests_on`. A contact's `step` is the lower box's position in `placements`, and not its id. x runs from the back wall along the container's length, y across it and z up. `load.weight_on(step)` is the weight on top of `load.placements[step]`.
+
+`load.unloading_order()` gives the boxes' ids, with a door or without: the lowest stop first, and within a stop, the reverse of the loading order.
 
 Each of `plan.leftovers` has an `id` and a `reason`. The checks come in this order, and the reason is from the attempt that got furthest, in any container.
 
@@ -55,13 +73,15 @@ Each of `plan.leftovers` has an `id` and a `reason`. The checks come in this ord
 |-|-|
 | `:no_container` | You gave no containers |
 | `:too_large` | It fits no empty container, in any orientation that it allows |
-| `:too_heavy` | Each container that's large enough would go over its weight limit |
+| `:wont_pass_door` | It fits some empty container, but none both holds it and lets it in, in one orientation that it allows |
+| `:too_heavy` | Each container that holds it and lets it in would go over its weight limit |
 | `:no_room` | No corner has room for it |
 | `:unsupported` | A corner has room, but too little support |
-| `:would_block(id)` | It would sit on that box, which leaves earlier |
+| `:out_of_reach(id)` | That box would be in its way |
+| `:would_block(id)` | It would sit on that box, which leaves earlier, or with a door, be in its way |
 | `:would_crush(id)` | It would put that box over its load limit |
 
-The search is greedy, and keeps the best of five strategies. So **a box may be left over even though a cleverer arrangement, or a place that isn't a corner, would hold it.** A box's weight, and all that it carries, goes to the boxes under it in proportion to the area that touches each. Toppling, sliding and access from a door aren't modeled. Overhangs add up, so only a `min_support` of 100 makes sure that a stack balances.
+The search is greedy, and keeps the best of five strategies, or six if there's a door. So **a box may be left over even though a cleverer arrangement, or a place that isn't a corner, would hold it.** A box's weight, and all that it carries, goes to the boxes under it in proportion to the area that touches each. Toppling and sliding aren't modeled. Overhangs add up, so only a `min_support` of 100 makes sure that a stack balances.
 
 ## What's proved
 `pack` always returns, and never panics, for any input that its types allow. That leaves out running out of memory, and says nothing about how long it takes.
@@ -71,19 +91,21 @@ For every plan:
 - Each rests on the floor, or on at least the required share of its base.
 - No box carries more than its limit, with weight passed down as above. No container does either.
 - Each box is loaded after everything beneath it, and never sits on one that leaves earlier.
+- In a container with a door, each box passes the door, and none is in the way of one that's loaded after it or leaves earlier.
+- `unloading_order()` has each of the load's boxes once, in the order given above. With a door, nothing that's still inside is in a box's way when its turn comes.
 - Each box is placed once or left over once, and no container is used twice or listed with nothing in it.
-- No box is left over while a container that's large enough for it, and allows its weight, stays empty.
-- A leftover's reason is `:no_container`, `:too_large` or `:too_heavy` exactly when the table above says so, going by the finished loads.
-- For the other four reasons, some container that's in use is large enough and has the weight to spare. A box that the reason names is in such a container. For `:would_block` it leaves earlier, and for `:would_crush` the leftover weighs something, and together with the boxes loaded after the named one, more than its limit.
+- No box is left over while a container that holds it, lets it in and allows its weight stays empty.
+- A leftover's reason is `:no_container`, `:too_large`, `:wont_pass_door` or `:too_heavy` exactly when the table above says so, going by the finished loads.
+- For the other five reasons, some container that's in use holds the box, lets it in and has the weight to spare. A box that the reason names is in such a container. For `:out_of_reach` that container has a door. For `:would_block` the named box leaves earlier, and for `:would_crush` the leftover weighs something, and together with the boxes loaded after the named one, more than its limit.
 - `volume()` is the total of the boxes' volumes. `weight_on` is within the box's limit, is no more than the later boxes weigh, and is never more than half a unit too low.
 
 The proofs assume that Stet's standard library works as it says.
 
 ## What's only tested
 The proofs would allow a search that put just one box in each container. So these are tested:
-- **That a box is only refused when no corner will take it,** which of the last four reasons it gets, and that a box that's named really would be sat on or crushed. tests/reasons.tests works out the corners of each finished load, and tries every waiting box at all of them.
-- **How full a container gets.** The tests fail if any percentage in the table below falls by more than about a tenth of a point. bench/cartons.tests has the small loads, and test/large_loads.stet has the large ones, which `stet test --scripts` runs.
-- **That equal boxes do no worse than plain rows,** where no limit on weight gets in the way.
+- **That a box is only refused when no corner will take it,** which of the last five reasons it gets, and that a box that's named really would be in the way, blocked or crushed. tests/reasons.tests works out the corners of each finished load, and tries every waiting box at all of them, and nearer the door where others stick out.
+- **How full a container gets.** The tests fail if any percentage in the tables below falls by more than about a tenth of a point. bench/cartons.tests has the small loads, and test/large_loads.stet has the large ones, which `stet test --scripts` runs. The large ones with a door are in slow/door_loads.stet, which is run by hand.
+- **That equal boxes do no worse than plain rows,** in an orientation that passes any door and whatever its reach, where no limit on weight prevents it.
 - **That the best strategy's plan is the one returned,** the order in which boxes are offered, and that leftovers are listed in the order of their ids.
 - **That `weight_on` isn't too high,** beyond the bounds above.
 
@@ -100,5 +122,16 @@ bench/main.stet fills 20-foot containers with random cartons. These are its figu
 | 150 boxes of 20 kinds, one container | 83% | 78% | under 1 ms |
 | 10,000 different boxes, as many containers as they need | 78% | 71% | 0.5 to 1 s |
 | 10,000 different small parcels, one container | 76% | 53% | 2 to 7 s |
+
+The same cargo is loaded here through a door of 2320 × 2100 mm.
+
+| Cargo | Reach | Full, with support alone | Full, with limits, stops and this side up | Time |
+|-|-|-|-|-|
+| 150 boxes of 20 kinds | 1 m | 74% | 67% | about 1 ms |
+| | 0 | 74% | 66% | about 1 ms |
+| 10,000 different boxes | 1 m | 65% | 55% | 4 s |
+| | 0 | 63% | 52% | 5 s |
+| 10,000 different small parcels | 1 m | 74% | 43% | 3 to 17 s |
+| | 0 | 62% | 30% | 13 to 14 s |
 
 The time grows with about the square of the number of boxes that are offered to one container, or somewhat faster if most of them are refused. Then twice the boxes can take 5 to 8 times as long. Each container is offered every box that's still waiting, so it also grows with the boxes times the containers.
