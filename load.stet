@@ -1,8 +1,9 @@
 // The boxes in one container. Load.add is the only way in, and it enforces every rule, so the
 // search for good positions can't produce an unsafe load.
 
-part crushing, rules, proofs/conservation, proofs/gains, proofs/room
+part crushing, removal, rules, proofs/conservation, proofs/gains, proofs/room
 
+import big { Integer }
 import ./cargo { Box, Container, Orientation, Percent, Weight, heaviest, longest }
 import ./space { Area, Position, Space }
 

@@ -231,3 +231,22 @@ test "with a door, out of reach comes between unsupported and would block" {
   expect load.lower(Box { ..plank(4), stop: 2 }, 0) fails :unsupported
   expect load.lower(Box { ..plank(2), stop: 2 }, 0) fails :out_of_reach(11)
 }
+
+test "a box may stay exactly at its limit when taking one off splits its load into elevenths" {
+  var load = Load.empty(0, Container { length: 24, width: 1, height: 4 }, 75)
+  load.lower(Box { ..plank(12), max_load: 1 }, 0)
+  for x in 0..12 { load.lower(plank(1, weight: 0), x) }
+  load.lower(plank(12, weight: 0), 0)
+  load.lower(Box { ..plank(12), height: 3 }, 12)
+  load.lower(plank(24, weight: 2), 0)
+  expect load.without([11]).weight_on(0) == 1
+}
+
+test "taking a box off is refused if it puts even a sliver of a unit too much on another" {
+  var load = Load.empty(0, Container { length: longest, width: 1, height: 2 }, 75)
+  load.lower(Box { ..plank(longest / 2), max_load: 1 }, 0)
+  load.lower(plank(1), longest / 2)
+  load.lower(plank(longest / 2 - 1), longest / 2 + 1)
+  load.lower(plank(longest, weight: 2), 0)
+  expect load.without([11]) fails :crushed(10)
+}

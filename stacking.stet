@@ -31,6 +31,7 @@ pub type Placement = loads.Placement
 pub type Load = loads.Load
 pub type Reason = loads.Reason
 pub type Leftover = filling.Leftover
+pub type Refusal = loads.Refusal
 
 pub const this_side_up: Orientations = cargo.this_side_up
 pub const any_side_up: Orientations = cargo.any_side_up
