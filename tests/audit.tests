@@ -4,8 +4,8 @@
 import random
 import ./reasons { audit_reasons, sides }
 import stacking {
-  Box, Container, Door, Load, Orientation, Percent, Placement, Plan, Reach, Reason, any_side_up,
-  pack,
+  Box, Container, Door, Load, Orientation, Percent, Placement, Plan, Reach, Reason, Refusal,
+  any_side_up, pack,
 }
 
 fn audit(boxes: [Box], containers: [Container], min_support: Percent) -> ignorable Plan {
@@ -93,16 +93,24 @@ fn audit_door(load: Load, door: Door, owners: Map<(Int, Int, Int), Int>) {
   }
 }
 
-// Each cell of contact takes an equal part of the weight. The margins are for the floats' own
-// rounding here, and for weight_on's rounding to a whole unit.
+// The margins are for the floats' own rounding here, and for weight_on's rounding to a whole unit.
 fn audit_weights(load: Load, supporters: [List<Int>]) {
-  var carried = List.filled(supporters.size, 0.0)
-  for step, placed in reverse load.placements {
+  carried = weights_on(load.placements, supporters)
+  for step, placed in load.placements {
     expect carried[step] <= F64(placed.box.max_load) + 1e-9
     expect (carried[step] - F64(load.weight_on(step))).abs() < 0.501
+  }
+}
+
+// Each cell of contact takes an equal part of the weight.
+fn weights_on(placements: [Placement], supporters: [List<Int>]) -> List<F64> {
+  var carried = List.filled(supporters.size, 0.0)
+  for step, placed in reverse placements {
     total = carried[step] + F64(placed.box.weight)
     for below in supporters[step] { carried[below] += total / F64(supporters[step].size) }
   }
+
+  carried
 }
 
 type Side = Int where 1 <= it <= 6
@@ -332,4 +340,91 @@ test "any values that the types allow get a plan, with fitting reasons" (
   min_support: Percent,
 ) {
   audit_reasons(pack(boxes, containers, min_support), boxes, containers, min_support)
+}
+
+// Why these boxes couldn't be left where they are, with no others.
+fn refusal_for(staying: [Placement], min_support: Percent) -> Refusal? {
+  var tops = Map<(Int, Int, Int), Int>(), supporters = List<List<Int>>()
+  for step, placed in staying {
+    space = placed.space
+    var touched = List<Int>()
+    for x in space.x..space.x + space.length {
+      for y in space.y..space.y + space.width {
+        tops[(x, y, space.z + space.height)] = step
+        if tops.get((x, y, space.z)) is some(below) { touched.push(below) }
+      }
+    }
+
+    if space.z > 0 and touched.size * 100 < space.length * space.width * min_support {
+      return :unsupported(placed.id)
+    }
+
+    supporters.push(touched)
+  }
+
+  carried = weights_on(staying, supporters)
+  for step, placed in reverse staying {
+    if carried[step] > F64(placed.box.max_load) + 1e-9 { return :crushed(placed.id) }
+  }
+
+  none
+}
+
+// Tries to take a few random boxes off, again and again, and returns how each request ended.
+fn audit_removals(take load: Load, seed: Int) -> List<Refusal?> {
+  var rng = random.new(seed), outcomes = List<Refusal?>()
+  while outcomes.size < 20 and not load.placements.is_empty() {
+    ids = List.filled_by(1 + rng.below(3), _ => load.placements[rng.below(load.placements.size)].id)
+    staying = load.placements.filter(placed => not ids.has(placed.id))
+    expected = refusal_for(staying, load.min_support)
+    outcomes.push(expected)
+    rest = load.without(ids) catch refusal {
+      expect expected == refusal
+      continue
+    }
+
+    expect expected is none and load.without(ids.reversed() + ids) == rest
+    expect rest.placements.map(it => Placement { ..it, rests_on: [] })
+      == staying.map(it => Placement { ..it, rests_on: [] })
+    expect rest.volume() == staying.sum(placed => placed.box.volume())
+    audit_load(rest, load.container, load.min_support)
+    audit_unloading(rest)
+    load = rest
+  }
+
+  outcomes
+}
+
+test "boxes come off a crowded load unless one that stays would fall or be crushed" (
+  seed: u32,
+  has_door: Bool,
+  reach: Small?,
+  min_support: Percent,
+) {
+  door: Door? = if has_door { Door { width: 5, height: 5, reach } } else { none }
+  _ = audit_removals(pack(crowd(seed), [Container { ..crate, door }], min_support).loads[0], seed)
+}
+
+test "requests for crowded loads are often met, and often refused for each reason" {
+  var outcomes = List<Refusal?>()
+  for seed in 0..200 {
+    outcomes += audit_removals(pack(crowd(seed), [crate], 10).loads[0], seed)
+  }
+
+  expect outcomes.count(it => it is none) > 20
+  expect outcomes.count(it => it is some(:unsupported(_))) > 20
+  expect outcomes.count(it => it is some(:crushed(_))) > 20
+}
+
+test "any load can be taken off from the top, whatever its sizes and weights" (
+  boxes: List<Box>,
+  containers: List<Container>,
+  min_support: Percent,
+) {
+  for load in pack(boxes, containers, min_support).loads {
+    for step in 0..load.placements.size {
+      rest = load.without(load.placements[step..].map(placed => placed.id))
+      expect rest.placements == load.placements[..step]
+    }
+  }
 }
