@@ -1,7 +1,7 @@
 // The boxes in one container. Load.add is the only way in, and it enforces every rule, so the
 // search for good positions can't produce an unsafe load.
 
-part crushing, removal, rules, proofs/conservation, proofs/gains, proofs/room
+part crushing, removal, rules, proofs/conservation, proofs/gains, proofs/room, proofs/weighing
 
 import big { Integer }
 import ./cargo { Box, Container, Orientation, Percent, Weight, heaviest, longest }

@@ -183,6 +183,29 @@ spec fn carries_at_most(placements: [Placement], step: Int, grains: Int) -> Bool
   }
 }
 
+// How many pieces of weight the boxes from some later step on hand to the box at this step. Each
+// hands down its own and all that it has got, but only in whole pieces, so this is never too high.
+spec fn come_down(placements: [Placement], pieces: Int, step: Int, from: Int) -> Int {
+  decreases placements.size - from
+
+  giver = placements.get(from) else return 0
+  amount = come_down(placements, pieces, from, from + 1) + giver.box.weight * pieces
+  come_down(placements, pieces, step, from + 1) + handed(giver.rests_on, amount, step)
+}
+
+// A way to cut a unit of weight. In a record, the number isn't limited to 64 bits.
+spec data Cut { pieces: Int }
+
+spec fn exceeds(placements: [Placement], step: Int, grains: Int, cut: Cut) -> Bool {
+  cut.pieces > 0
+    and come_down(placements, cut.pieces, step, step + 1) * grains_per_unit > grains * cut.pieces
+}
+
+// The exact weight on the box at this step is more than this many grains.
+spec fn carries_more_than(placements: [Placement], step: Int, grains: Int) -> Bool {
+  any cut: Cut { exceeds(placements, step, grains, cut) }
+}
+
 // The weight of all the boxes that are loaded after this step.
 spec fn weight_after(placements: [Placement], step: Int) -> Int {
   range_list(step + 1, placements.size).sum(later => placements.get(later)?.box.weight else 0)
@@ -224,4 +247,54 @@ internal spec fn Load.draws_from(self, boxes: [Box]) -> Bool {
 
 internal spec fn Load.times_placed(self, id: Int) -> Int {
   @placements.count(placed => placed.id == id)
+}
+
+spec fn Load.has_box(self, id: Int) -> Bool {
+  any placed in @placements { placed.id == id }
+}
+
+// These are the same boxes in the same order, each in the same place and the same way up.
+spec fn are_unmoved(placements: [Placement], before: [Placement]) -> Bool {
+  placements.size == before.size and every step, placed in placements {
+    placed.id == before[step].id
+      and placed.box == before[step].box
+      and placed.orientation == before[step].orientation
+      and placed.space == before[step].space
+  }
+}
+
+// weight_on is less than half a unit and a grain above the exact weight on each box.
+spec fn Load.overstates_no_weight(self) -> Bool {
+  every step in 0..@placements.size {
+    least = @weight_on(step) * grains_per_unit - grains_per_unit / 2 - 1
+    carries_more_than(@placements, step, least)
+  }
+}
+
+spec fn is_crushed(placements: [Placement], id: Int) -> Bool {
+  any step, placed in placements {
+    placed.id == id and carries_more_than(placements, step, placed.box.max_load * grains_per_unit)
+  }
+}
+
+// The box that's named really would break that rule, in a load of just these boxes.
+spec fn is_fair_refusal(refusal: Refusal, staying: [Placement], min_support: Int) -> Bool {
+  match refusal {
+    :not_in_load(_) => false
+    :unsupported(id) => any step, placed in staying {
+      placed.id == id and not is_held_up(placed.space, staying[..step], min_support)
+    }
+    :crushed(id) => any left: List<Placement> {
+      are_unmoved(left, staying) and stand_firm(left, min_support) and is_crushed(left, id)
+    }
+  }
+}
+
+// Each box is held up by the earlier ones, and its contacts on them are right.
+spec fn stand_firm(placements: [Placement], min_support: Int) -> Bool {
+  every step, placed in placements {
+    is_held_up(placed.space, placements[..step], min_support)
+      and lists_contacts(placed.rests_on, placed.space, placements[..step])
+      and placed.rests_on.sum(contact => contact.area) <= placed.space.length * placed.space.width
+  }
 }
