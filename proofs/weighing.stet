@@ -53,10 +53,7 @@ proof fn pieces_divide(placements: [Placement], pieces: Int, step: Int) {
   claim is_multiple(pieces, common_denominator(placements, step))
   decreases placements.size - step
 
-  if step == placements.size {
-    product_is_multiple(pieces, 1, pieces)
-    return
-  }
+  if step == placements.size { return }
 
   pieces_divide(placements, pieces, step + 1)
   times = pieces.floor_div(common_denominator(placements, step + 1))
@@ -78,11 +75,6 @@ proof fn handed_evenly(rests_on: [Contact], amount: Int, per_area: Int, step: In
   whole = rests_on.sum(contact => contact.area)
   prove every contact in rests_on {
     portion(amount, contact.area, whole) == per_area * contact.area
-  } by {
-    prove contact.area <= whole
-    if whole > 0 {
-      product_is_multiple(amount * contact.area, per_area * contact.area, whole)
-    }
   }
 
   sum_scaled(
@@ -114,7 +106,6 @@ proof fn factors_are_left(placements: [Placement], pieces: Int, step: Int, from:
   given = come_down(placements, pieces, from, from + 1).floor_div(both)
     + giver.box.weight * pieces.floor_div(both)
   amount = burden(placements, pieces, from)
-  prove amount == given * both
   product_is_multiple(amount, given * earlier, whole)
   handed_evenly(giver.rests_on, amount, given * earlier, step)
   had = come_down(placements, pieces, step, from + 1).floor_div(both)
@@ -130,9 +121,7 @@ proof fn portions_in_two(a: Int, b: Int, both: Int, area: Int, whole: Int) {
   claim portion(a, area, whole) + portion(b, area, whole) <= portion(both, area, whole)
 
   if whole <= 0 { return }
-  prove (a + b) * area <= both * area
   prove (portion(a, area, whole) + portion(b, area, whole)) * whole <= both * area
-  prove both * area < (portion(both, area, whole) + 1) * whole
 }
 
 // Rounding down twice never hands down more than rounding down once.
@@ -181,7 +170,6 @@ proof fn received_comes_down(placements: [Placement], pieces: Int, step: Int) {
 
   last = placements.last() else return
   rest = placements[..placements.size - 1]
-  prove rest + [last] == placements
   received_comes_down(rest, pieces, step)
   one_more_box(rest, last, step, pieces)
   if step < rest.size { one_more_comes_down(rest, last, pieces, step, step + 1) }
@@ -236,8 +224,6 @@ proof fn even_share_is_larger(
   handed_unevenly(rests_on, rough, step)
   prove area >= 0
   prove handed(rests_on, rough, step) * whole * pieces <= rough * area * pieces
-  prove rough * pieces * area <= exact * others * area
-  prove handed(rests_on, exact, step) * whole == exact * area
 }
 
 // No other way to cut a unit gets more weight to a box.
@@ -269,10 +255,7 @@ proof fn all_that_is_handed(rests_on: [Contact], amount: Int, step: Int) {
     == handed_past(rests_on, amount, step)
   decreases step
 
-  if step > 0 {
-    all_that_is_handed(rests_on, amount, step - 1)
-    no_more_is_handed(rests_on, amount, step - 1)
-  }
+  if step > 0 { all_that_is_handed(rests_on, amount, step - 1) }
 }
 
 proof fn no_more_comes_down(placements: [Placement], pieces: Int, from: Int) {
@@ -319,25 +302,12 @@ proof fn rounded_total_is_recorded(placements: [Placement], pieces: Int, step: I
   claim is_recorded(placements, step, grains)
 
   weighing_is_exact(placements, pieces, step)
-  exact = come_down(placements, pieces, step, step + 1)
-  prove exceeds(placements, step, grains - 1, Cut { pieces })
   prove every places: Size {
     received(placements, step, grains_per_unit * 10.power(places)) <= grains * 10.power(places)
   } by {
     others = grains_per_unit * 10.power(places)
     received_comes_down(placements, others, step)
     nothing_is_lost(placements, pieces, others, step, step + 1)
-    prove exact * others <= grains * 10.power(places) * pieces
-    prove come_down(placements, others, step, step + 1) <= grains * 10.power(places)
-  }
-}
-
-proof fn carries_more_than_less(placements: [Placement], step: Int, grains: Int, fewer: Int) {
-  require carries_more_than(placements, step, grains), fewer <= grains
-  claim carries_more_than(placements, step, fewer)
-
-  prove every cut: Cut {
-    if exceeds(placements, step, grains, cut) { exceeds(placements, step, fewer, cut) }
   }
 }
 
@@ -347,19 +317,4 @@ proof fn reported_weights_are_borne(load: Load) {
   }
 
   claim load.overstates_no_weight()
-
-  prove every step in 0..load.placements.size {
-    carries_more_than(
-      load.placements,
-      step,
-      load.weight_on(step) * grains_per_unit - grains_per_unit / 2 - 1,
-    )
-  } by {
-    carries_more_than_less(
-      load.placements,
-      step,
-      load.carried[step] - 1,
-      load.weight_on(step) * grains_per_unit - grains_per_unit / 2 - 1,
-    )
-  }
 }
