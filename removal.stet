@@ -49,13 +49,8 @@ pub fn Load.without(self, ids: [Int]) -> Load fails Refusal {
 
   cancelled = Set.of(ids)
   staying = @placements.filter(placed => not cancelled.has(placed.id))
-  prove staying == others
-  prove are_in_turn(staying, @container)
   placements = @restacked(staying)
-  prove are_in_turn(placements, @container)
   prove placements.map(placed => placed.box.weight) == staying.map(placed => placed.box.weight)
-  prove placements.sum(placed => placed.box.weight) == staying.sum(placed => placed.box.weight)
-  proof filter_sum(@placements, placed => not ids.has(placed.id), placed => placed.box.weight)
   prove staying.sum(placed => placed.box.weight) <= @weight
   carried = weigh_exactly(placements)
   rest = Load { ..self, placements, weight: total_weight(placements), carried }

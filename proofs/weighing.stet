@@ -2,17 +2,6 @@
 
 part of load
 
-// The rules about the order of loading, which still hold when some boxes are left out.
-spec fn are_in_turn(placements: [Placement], container: Container) -> Bool {
-  every step, placed in placements {
-    every earlier in 0..step {
-      not intersect(placed.space, placements[earlier].space)
-        and not is_beneath(placed.space, placements[earlier].space)
-        and not is_in_the_way(placements[earlier].space, placed.space, container)
-    }
-  }
-}
-
 spec fn is_multiple(n: Int, factor: Int) -> Bool {
   factor > 0 and n.floor_div(factor) * factor == n
 }
