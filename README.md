@@ -83,8 +83,49 @@ Each of `plan.leftovers` has an `id` and a `reason`. The checks come in this ord
 
 The search is greedy, and keeps the best of five strategies, or six if there's a door. So **a box may be left over even though a cleverer arrangement, or a place that isn't a corner, would hold it.** A box's weight, and all that it carries, goes to the boxes under it in proportion to the area that touches each. Toppling and sliding aren't modeled. Overhangs add up, so only a `min_support` of 100 makes sure that a stack balances.
 
+## Taking boxes off a load
+`load.without(ids)` gives a new load without those boxes. Every other box keeps its id, position, orientation and turn. The weights, volume, contacts and unloading order are those of the boxes that stay, and steps count from 0 again. The original load and its plan don't change, and the freed room isn't offered to leftovers.
+
+```stet
+import local/stacking { Box, Container, pack }
+
+fn main() {
+  carton = Box { length: 60, width: 40, height: 30, weight: 5 }
+  crate = Container { length: 60, width: 40, height: 90 }
+  tower = pack([carton, carton, carton], [crate]).loads[0]
+
+  requests: List<List<Int>> = [[2], [1], [1, 2], [7]]
+  for cancelled in requests {
+    rest = tower.without(cancelled) catch refusal {
+      Console.print("Can't take off {cancelled}: {refusal}")
+      continue
+    }
+
+    Console.print("Without {cancelled}, it weighs {rest.weight}")
+  }
+}
+```
+```text
+Without [2], it weighs 10
+Can't take off [1]: box 2 would have too little of its base supported
+Without [1, 2], it weighs 5
+Can't take off [7]: box 7 isn't in this load
+```
+
+Ids may be in any order, and may repeat. An empty list gives the same load, and taking off every box gives an empty one. More boxes can be taken off the new load later.
+
+A request that can't be met fails whole, with a `Refusal`. Only the load that would be left is judged, so a box may come off together with those that it holds up. The checks come in this order.
+
+| Refusal | Meaning |
+|-|-|
+| `:not_in_load(id)` | This is the first id in your list that isn't in the load |
+| `:unsupported(id)` | That box would stay, with less than the plan's `min_support` |
+| `:crushed(id)` | That box would stay, and weight that others had borne would put it over its load limit |
+
+Packing rounds each share of weight up a little, and `without` only rounds each box's total. So in a tall stack, `weight_on` may come out slightly lower even for a box whose load hasn't changed.
+
 ## What's proved
-`pack` always returns, and never panics, for any input that its types allow. That leaves out running out of memory, and says nothing about how long it takes.
+`pack` and `without` always return, and never panic, for any input that their types allow. That leaves out running out of memory, and says nothing about how long it takes.
 
 For every plan:
 - Each box is inside its container, in an orientation that it allows, and no two intersect.
@@ -99,7 +140,13 @@ For every plan:
 - For the other five reasons, some container that's in use holds the box, lets it in and has the weight to spare. A box that the reason names is in such a container. For `:out_of_reach` that container has a door. For `:would_block` the named box leaves earlier, and for `:would_crush` the leftover weighs something, and together with the boxes loaded after the named one, more than its limit.
 - `volume()` is the total of the boxes' volumes. `weight_on` is within the box's limit, is no more than the later boxes weigh, and is never more than half a unit too low.
 
-The proofs assume that Stet's standard library works as it says.
+When boxes are taken off a load:
+- Exactly the boxes that were named come off. The others keep their ids, positions, orientations and order, in the same container and with the same `min_support`. An empty list gives the same load.
+- The new load keeps each rule above that's about a single load, including those for `unloading_order()`, `volume()` and `weight_on`, though it may be empty. Its `weight` and its contacts are those of the boxes that stay.
+- Unless the list was empty, `weight_on` is also never too high by more than half a unit and 1/3,628,800 of one.
+- If any id isn't in the load, the refusal names the first. Otherwise a request is only refused if the box that it names would stay, and really would have too little support or carry more than its limit.
+
+The proofs assume that Stet's standard library and its package `big` work as they say.
 
 ## What's only tested
 The proofs would allow a search that put just one box in each container. So these are tested:
@@ -107,9 +154,10 @@ The proofs would allow a search that put just one box in each container. So thes
 - **How full a container gets.** The tests fail if any percentage in the tables below falls by more than about a tenth of a point. bench/cartons.tests has the small loads, and test/large_loads.stet has the large ones, which `stet test --scripts` runs. The large ones with a door are in slow/door_loads.stet, which is run by hand.
 - **That equal boxes do no worse than plain rows,** in an orientation that passes any door and whatever its reach, where no limit on weight prevents it.
 - **That the best strategy's plan is the one returned,** the order in which boxes are offered, and that leftovers are listed in the order of their ids.
-- **That `weight_on` isn't too high,** beyond the bounds above.
+- **That `weight_on` isn't too high in a load from `pack`,** beyond the bounds above.
+- **Which box a refusal names** when several would fall or be crushed, and that too little support is reported first.
 
-tests/audit.tests also checks the proved rules on generated plans, cell by cell, with none of the package's own geometry. test/growth.sh checks how the time grows, but the times below aren't tested.
+tests/audit.tests also checks the proved rules on generated plans and removals, cell by cell, with none of the package's own geometry. test/growth.sh checks how the time grows, but the times below aren't tested.
 
 ## What's checked as it runs
 A number outside its range, an empty list of orientations, or a step that `weight_on`'s load doesn't have is a panic in the code that supplied it.
@@ -135,3 +183,5 @@ The same cargo is loaded here through a door of 2320 × 2100 mm.
 | | 0 | 62% | 30% | 13 to 14 s |
 
 The time grows with about the square of the number of boxes that are offered to one container, or somewhat faster if most of them are refused. Then twice the boxes can take 5 to 8 times as long. Each container is offered every box that's still waiting, so it also grows with the boxes times the containers.
+
+`without` takes 0.2 to 0.7 s on a load of 10,000 boxes, however few come off. That also grows with about the square of the number of boxes.

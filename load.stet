@@ -1,5 +1,5 @@
 // The boxes in one container. Load.add is the only way in, and it enforces every rule, so the
-// search for good positions can't produce an unsafe load.
+// search for good positions can't produce an unsafe load. Load.without is the only way out.
 
 part crushing, removal, rules, proofs/conservation, proofs/gains, proofs/room, proofs/weighing
 
