@@ -133,18 +133,21 @@ For every plan:
 - No box carries more than its limit, with weight passed down as above. No container does either.
 - Each box is loaded after everything beneath it, and never sits on one that leaves earlier.
 - In a container with a door, each box passes the door, and none is in the way of one that's loaded after it or leaves earlier.
-- `unloading_order()` has each of the load's boxes once, in the order given above. With a door, nothing that's still inside is in a box's way when its turn comes.
+- `unloading_order()` has each of the load's boxes once, in the order given above. With a door, nothing that's still inside is in a box's way when its turn comes. **Without a door, a box may still be under another's overhang when its turn comes.**
 - Each box is placed once or left over once, and no container is used twice or listed with nothing in it.
 - No box is left over while a container that holds it, lets it in and allows its weight stays empty.
 - A leftover's reason is `:no_container`, `:too_large`, `:wont_pass_door` or `:too_heavy` exactly when the table above says so, going by the finished loads.
-- For the other five reasons, some container that's in use holds the box, lets it in and has the weight to spare. A box that the reason names is in such a container. For `:out_of_reach` that container has a door. For `:would_block` the named box leaves earlier, and for `:would_crush` the leftover weighs something, and together with the boxes loaded after the named one, more than its limit.
-- `volume()` is the total of the boxes' volumes. `weight_on` is within the box's limit, is no more than the later boxes weigh, and is never more than half a unit too low.
+- A leftover only gets one of the other five reasons if a container that's in use is large enough for it, lets it in and has the weight to spare. Any box that the reason names is in such a container, and the box that `:would_block` names leaves earlier. That the leftover really couldn't be placed is only tested.
+- `volume()` and `weight` are the totals for the load's boxes, and `rests_on` has exactly the boxes that each one sits on, with the right areas.
+- `weight_on` is never more than half a unit too low. It's at most the box's limit, and at most the weight of the boxes loaded after it.
 
 When boxes are taken off a load:
 - Exactly the boxes that were named come off. The others keep their ids, positions, orientations and order, in the same container and with the same `min_support`. An empty list gives the same load.
-- The new load keeps each rule above that's about a single load, including those for `unloading_order()`, `volume()` and `weight_on`, though it may be empty. Its `weight` and its contacts are those of the boxes that stay.
-- Unless the list was empty, `weight_on` is also never too high by more than half a unit and 1/3,628,800 of one.
+- The new load may be empty. It keeps every other rule above that's about a single load, so its weight, volume, contacts and unloading order are those of the boxes that stay.
+- Once a box has come off, `weight_on` is right to the nearest unit, give or take a millionth of a unit.
 - If any id isn't in the load, the refusal names the first. Otherwise a request is only refused if the box that it names would stay, and really would have too little support or carry more than its limit.
+
+None of these rules says that a stack won't topple or slide.
 
 The proofs assume that Stet's standard library and its package `big` work as they say.
 
@@ -152,7 +155,7 @@ The proofs assume that Stet's standard library and its package `big` work as the
 The proofs would allow a search that put just one box in each container. So these are tested:
 - **That a box is only refused when no corner will take it,** which of the last five reasons it gets, and that a box that's named really would be in the way, blocked or crushed. tests/reasons.tests works out the corners of each finished load, and tries every waiting box at all of them, and nearer the door where others stick out.
 - **How full a container gets.** The tests fail if any percentage in the tables below falls by more than about a tenth of a point. bench/cartons.tests has the small loads, and test/large_loads.stet has the large ones, which `stet test --scripts` runs. The large ones with a door are in slow/door_loads.stet, which is run by hand.
-- **That equal boxes do no worse than plain rows,** in an orientation that passes any door and whatever its reach, where no limit on weight prevents it.
+- **That equal boxes do no worse than plain rows,** in an orientation that passes any door and whatever its reach, where no limit on weight prevents it. Without a door, this is only tested for boxes with no load limit, and it can fail for those that have one (see REVIEWS.md).
 - **That the best strategy's plan is the one returned,** the order in which boxes are offered, and that leftovers are listed in the order of their ids.
 - **That `weight_on` isn't too high in a load from `pack`,** beyond the bounds above.
 - **Which box a refusal names** when several would fall or be crushed, and that too little support is reported first.
