@@ -1,0 +1,19 @@
+// Cargo of equal boxes that's known to fit in plain rows.
+
+import stacking { Box, Container, any_side_up, pack }
+
+const twenty_foot = Container { length: 5898, width: 2352, height: 2393 }
+
+test "boxes that can bear nothing all stand on end in one crate" {
+  box = Box { length: 30, width: 20, height: 10, weight: 1, max_load: 0, orientations: any_side_up }
+  crate = Container { length: 60, width: 40, height: 30 }
+  plan = pack(List.filled(12, box), [crate, crate, crate])
+  expect plan.leftovers == [] and plan.loads.map(load => load.container_id) == [0]
+  expect plan.loads[0].placements.all(it => it.space.z == 0 and it.space.height == 30)
+}
+
+test "a container with no door takes rows that are as high as their load limit allows" {
+  (count, max_load) = each((435, 30), (308, 10))
+  carton = Box { length: 600, width: 400, height: 200, weight: 10, orientations: any_side_up }
+  expect pack(List.filled(count, Box { ..carton, max_load }), [twenty_foot]).leftovers.size == 0
+}
