@@ -17,3 +17,12 @@ test "a container with no door takes rows that are as high as their load limit a
   carton = Box { length: 600, width: 400, height: 200, weight: 10, orientations: any_side_up }
   expect pack(List.filled(count, Box { ..carton, max_load }), [twenty_foot]).leftovers.size == 0
 }
+
+test "cartons for two stops all go in one van, in whatever order they're listed" {
+  carton = Box { length: 800, width: 400, height: 300, weight: 10, orientations: any_side_up }
+  (run, first) = each((48, 0), (48, 1), (1, 0))
+  boxes = List.filled_by(96, i => Box { ..carton, stop: 1 + (first + i / run) % 2 })
+  van = Container { length: 3400, width: 1700, height: 1800 }
+  plan = pack(boxes, [van, van])
+  expect plan.leftovers == [] and plan.loads.map(load => load.container_id) == [0]
+}
