@@ -307,6 +307,29 @@ test "equal boxes in plain rows are all placed through a door, whatever its reac
   }
 }
 
+test "boxes that differ only in their stops all go in a container that holds their rows" (
+  seed: u32,
+) {
+  var rng = random.new(seed)
+  for _ in 0..10 {
+    (sturdy, open_top) = some_box_and_bin(edit rng)
+    weight = 1 + rng.below(10)
+    box = Box { ..sturdy, weight, max_load: rng.below(8 * weight) }
+    door = Door { width: 4 + rng.below(5), height: 4 + rng.below(5), reach: rng.below(8) }
+    bin = if rng.below(3) == 0 { Container { ..open_top, door } } else { open_top }
+
+    // The rows may be full or a few short, and the stops may come in any order.
+    count = max(count_in_rows(box, bin) - rng.below(3), 0)
+    stops = 1 + rng.below(4)
+    var boxes = List.filled_by(count, _ => Box { ..box, stop: rng.below(stops) })
+    if rng.below(2) == 0 { boxes.sort_by(it => it.stop) }
+
+    exact = Container { ..bin, max_weight: count * weight }
+    plan = pack(boxes, [exact, bin], 1 + rng.below(100))
+    expect plan.leftovers == [] and plan.loads.all(load => load.container_id == 0)
+  }
+}
+
 // The audit can't visit every cell of a huge plan, so that is compared with a small one.
 test "a plan is the same in units so fine that they reach the limits" (seed: u32) {
   scale = 100_000_000
