@@ -16,6 +16,7 @@ None.
 10. In a container with a door, no box is in the way of one that's loaded after it, or that leaves at an earlier stop. So nothing is in a box's way when its turn comes to be loaded or unloaded.
 11. When boxes are taken off a load, exactly those that were named come off. No other box moves or changes its turn.
 12. Everything that the new load reports is true of the boxes that are still in it, and it keeps rules 1 to 5, 9 and 10. A request that would break one is refused whole.
+13. A cargo of boxes that are equal but for their stops is all placed if it fits a container in plain rows, in one orientation that passes any door, no higher than their load limit allows and within the container's weight limit. That holds with a door or without, whatever the reach, and in whatever order they're listed.
 
 Box B is in box A's way if they overlap across the container's width, and B is above A (with or without a gap), is in front of it (they overlap in height, and B is nearer the door), or sticks out (its face toward the door is nearer the door than A's, by more than the reach). Touching isn't overlapping.
 
@@ -23,7 +24,6 @@ Box B is in box A's way if they overlap across the container's width, and B is a
 - The same input always gives the same plan. Boxes that tie are offered in the caller's order.
 - The best plan is the one that places the most volume, and then the one with the fewest containers.
 - Later stops are offered first, so they tend to be at the back or the bottom. Stops are mixed only if that gives a better plan.
-- A cargo of equal boxes is all placed if it fits a container in plain rows, in one orientation that passes any door, and no limit on weight prevents it. That holds whatever the reach. With a door, it also holds of rows that are only as high as the load limit allows.
 - Boxes are unloaded lowest stop first, and within a stop, in the reverse of the loading order.
 - Nothing is slid under an overhang. Without a door, a box may hang over one that leaves earlier if there's a gap between them.
 - A box's load limit is the same whichever side is up, and doesn't count its own weight.

@@ -81,7 +81,7 @@ Each of `plan.leftovers` has an `id` and a `reason`. The checks come in this ord
 | `:would_block(id)` | It would sit on that box, which leaves earlier, or with a door, be in its way |
 | `:would_crush(id)` | It would put that box over its load limit |
 
-The search is greedy, and keeps the best of five strategies, or six if there's a door. So **a box may be left over even though a cleverer arrangement, or a place that isn't a corner, would hold it.** A box's weight, and all that it carries, goes to the boxes under it in proportion to the area that touches each. Toppling and sliding aren't modeled. Overhangs add up, so only a `min_support` of 100 makes sure that a stack balances.
+The search is greedy, and keeps the best of five strategies, or six if there's a door or most of the boxes are one size. So **a box may be left over even though a cleverer arrangement, or a place that isn't a corner, would hold it.** A box's weight, and all that it carries, goes to the boxes under it in proportion to the area that touches each. Toppling and sliding aren't modeled. Overhangs add up, so only a `min_support` of 100 makes sure that a stack balances.
 
 ## Taking boxes off a load
 `load.without(ids)` gives a new load without those boxes. Every other box keeps its id, position, orientation and turn. The weights, volume, contacts and unloading order are those of the boxes that stay, and steps count from 0 again. The original load and its plan don't change, and the freed room isn't offered to leftovers.
@@ -155,7 +155,7 @@ The proofs assume that Stet's standard library and its package `big` work as the
 The proofs would allow a search that put just one box in each container. So these are tested:
 - **That a box is only refused when no corner will take it,** which of the last five reasons it gets, and that a box that's named really would be in the way, blocked or crushed. tests/reasons.tests works out the corners of each finished load, and tries every waiting box at all of them, and nearer the door where others stick out.
 - **How full a container gets.** The tests fail if any percentage in the tables below falls by more than about a tenth of a point. bench/cartons.tests has the small loads, and test/large_loads.stet has the large ones, which `stet test --scripts` runs. The large ones with a door are in slow/door_loads.stet, which is run by hand.
-- **That equal boxes do no worse than plain rows,** in an orientation that passes any door and whatever its reach, where no limit on weight prevents it. Without a door, this is only tested for boxes with no load limit, and it can fail for those that have one (see REVIEWS.md).
+- **That a cargo of boxes that are equal but for their stops is all placed if it fits a container in plain rows,** with a door or without, and in whatever order it's listed. The rows have one orientation, which passes any door. They're only as high as the load limit allows, and within the container's weight limit.
 - **That the best strategy's plan is the one returned,** the order in which boxes are offered, and that leftovers are listed in the order of their ids.
 - **That `weight_on` isn't too high in a load from `pack`,** beyond the bounds above.
 - **Which box a refusal names** when several would fall or be crushed, and that too little support is reported first.

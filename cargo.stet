@@ -74,6 +74,8 @@ internal fn Box.extent(self, orientation: Orientation) -> Extent {
 
 pub fn Box.volume(self) -> i128 { i128(@length) * @width * @height }
 
+internal fn Box.size(self) -> (Length, Length, Length) { (@length, @width, @height) }
+
 internal fn Box.thinnest_side(self) -> Length { min(@length, min(@width, @height)) }
 
 internal fn Container.holds(self, extent: Extent) -> Bool {

@@ -39,9 +39,19 @@ pub table Strategy | by_stop: Bool | priority: Priority | sweep: Sweep {
   plain_walls      | true          | :largest           | :in_walls
 }
 
-// A job with no doors has plain_rows for its equal boxes, and would only be slowed by plain_walls.
-pub fn Strategy.suits(self, containers: [Container]) -> Bool {
-  self is not :plain_walls or containers.any(container => container.door is not none)
+// Only plain_walls is sure to place equal boxes that fit in rows, whatever their stops and limits.
+// It's slow, and seldom the best for mixed cargo unless there's a door.
+pub fn Strategy.suits(self, boxes: [Box], containers: [Container]) -> Bool {
+  self is not :plain_walls
+    or containers.any(container => container.door is not none)
+    or are_mostly_one_size(boxes)
+}
+
+fn are_mostly_one_size(boxes: [Box]) -> Bool {
+  // A size that more than half of them have has to be the middle one.
+  sizes = boxes.map(box => box.size()).sorted()
+  middle = sizes.get(sizes.size / 2) else return false
+  sizes.count(size => size == middle) > sizes.size / 2
 }
 
 // Boxes with lower ranks are offered first.

@@ -128,7 +128,7 @@ pub fn pack(boxes: [Box], containers: [Container], min_support: Percent = 75) ->
   var best = pack_by(Strategy.all[0], boxes, containers, min_support)
   for strategy in Strategy.all[1..] {
     if best.leftovers.is_empty() and best.loads.size <= 1 { break }
-    if not strategy.suits(containers) { continue }
+    if not strategy.suits(boxes, containers) { continue }
     other = pack_by(strategy, boxes, containers, min_support)
     if other.merit() > best.merit() { best = other }
   }

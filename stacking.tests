@@ -18,8 +18,10 @@ test "the plan is the first that leaves the least volume, in the fewest containe
   boxes = samples.map(sample => sample.box())
   door: Door? = if has_door { Door { width: 4, height: 3, reach: 1 } } else { none }
   containers = List.filled(count, Container { length: 5, width: 4, height: 6, door })
+  is_mostly_one_size =
+    samples.any(one => 2 * samples.count(other => other.sides == one.sides) > samples.size)
   plans = Strategy.all
-    .filter(strategy => has_door or strategy is not :plain_walls)
+    .filter(strategy => has_door or is_mostly_one_size or strategy is not :plain_walls)
     .map(strategy => pack_by(strategy, boxes, containers, 75))
   expect plans.min_by(plan => (volume_left(plan, boxes), plan.loads.size))
     == pack(boxes, containers)

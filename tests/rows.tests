@@ -26,3 +26,10 @@ test "cartons for two stops all go in one van, in whatever order they're listed"
   plan = pack(boxes, [van, van])
   expect plan.leftovers == [] and plan.loads.map(load => load.container_id) == [0]
 }
+
+test "an odd box among the cartons doesn't spoil their rows" {
+  carton = Box { length: 600, width: 400, height: 200, weight: 10, orientations: any_side_up }
+  mast = Box { length: 9000, width: 100, height: 100, weight: 10 }
+  plan = pack([mast] + List.filled(435, Box { ..carton, max_load: 30 }), [twenty_foot])
+  expect plan.leftovers.map(leftover => leftover.id) == [0]
+}
