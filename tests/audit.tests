@@ -330,6 +330,45 @@ test "boxes that differ only in their stops all go in a container that holds the
   }
 }
 
+test "nothing is left over if each odd box has its own container, and others are plenty" (
+  seed: u32,
+  min_support: Percent,
+) {
+  var rng = random.new(seed)
+  plain = Container {
+    length: 6,
+    width: 6,
+    height: 6,
+    max_weight: 99,
+    door: Door { width: 4, height: 4 },
+  }
+
+  cube = Box { length: 1, width: 1, height: 1, weight: 1, max_load: 0, stop: rng.below(3) }
+  odd_ones = [
+    (Box { ..cube, length: 7 }, Container { ..plain, length: 8 }),
+    (Box { ..cube, height: 6 }, Container { ..plain, door: none }),
+    (Box { ..cube, weight: 100 }, Container { ..plain, max_weight: 100 }),
+  ]
+
+  var boxes = List.filled_by(rng.below(40), _ => Box {
+    length: 2 + rng.below(3),
+    width: 2 + rng.below(3),
+    height: 2 + rng.below(3),
+    weight: 1 + rng.below(9),
+    max_load: rng.below(300),
+    stop: rng.below(3),
+  })
+
+  var containers = List.filled(boxes.size + 1, plain)
+  for (box, container) in odd_ones {
+    if rng.below(3) == 0 { continue }
+    boxes.insert(rng.below(boxes.size + 1), box)
+    containers.insert(rng.below(min(containers.size, 5)), container)
+  }
+
+  expect audit(boxes, containers, min_support).leftovers == []
+}
+
 // The audit can't visit every cell of a huge plan, so that is compared with a small one.
 test "a plan is the same in units so fine that they reach the limits" (seed: u32) {
   scale = 100_000_000
