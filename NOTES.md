@@ -23,7 +23,8 @@ Box B is in box A's way if they overlap across the container's width, and B is a
 ## Other rules
 - The same input always gives the same plan. Boxes that tie are offered in the caller's order.
 - The best plan is the one that places the most volume, and then the one with the fewest containers.
-- Later stops are offered first, so they tend to be at the back or the bottom. Stops are mixed only if that gives a better plan.
+- Where the best plan leaves a box over while a container stays empty, each strategy is tried again with first claims, and the better plan is kept. A box has first claim on the last container that could take it. The boxes with first claim on a container go round until no more fit, before any other is offered, whatever their stops.
+- Otherwise later stops are offered first, so they tend to be at the back or the bottom. Stops are mixed only if that gives a better plan.
 - Boxes are unloaded lowest stop first, and within a stop, in the reverse of the loading order.
 - Nothing is slid under an overhang. Without a door, a box may hang over one that leaves earlier if there's a gap between them.
 - A box's load limit is the same whichever side is up, and doesn't count its own weight.

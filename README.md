@@ -48,6 +48,11 @@ Use whole numbers in any units. Lengths go from 1 to 10^9, and weights from 0 to
 
 Containers are filled in the order that you list them, and each is used once. A job may mix containers with and without doors.
 
+### Boxes that only some containers could take
+Where a plan would leave a box over while a container stays empty, boxes that no later container could take get first claim on each container, if that gives a better plan. A container could take a box if, when it's empty, it holds the box, lets it in and allows its weight. A plan is better if it places more volume, or the same volume in fewer containers. The containers are still filled in the order that you list them.
+
+**That won't always find the best split.** It isn't tried if every container is in use. It also doesn't ask whether a later container will still have room: if two vans each hold one beam, cartons may fill the first and leave a beam over. Listing the containers that take the most kinds of box last often helps.
+
 ### Doors
 ```stet
 door = Door { width: 1500, height: 1700, reach: 600 }
@@ -156,7 +161,7 @@ The proofs would allow a search that put just one box in each container. So thes
 - **That a box is only refused when no corner will take it,** which of the last five reasons it gets, and that a box that's named really would be in the way, blocked or crushed. tests/reasons.tests works out the corners of each finished load, and tries every waiting box at all of them, and nearer the door where others stick out.
 - **How full a container gets.** The tests fail if any percentage in the tables below falls by more than about a tenth of a point. bench/cartons.tests has the small loads, and test/large_loads.stet has the large ones, which `stet test --scripts` runs. The large ones with a door are in slow/door_loads.stet, which is run by hand.
 - **That a cargo of boxes that are equal but for their stops is all placed if it fits a container in plain rows,** with a door or without, and in whatever order it's listed. The rows have one orientation, which passes any door. They're only as high as the load limit allows, and within the container's weight limit.
-- **That the best strategy's plan is the one returned,** the order in which boxes are offered, and that leftovers are listed in the order of their ids.
+- **That the best strategy's plan is the one returned,** when boxes get first claim, the order in which boxes are offered, and that leftovers are listed in the order of their ids.
 - **That `weight_on` isn't too high in a load from `pack`,** beyond the bounds above.
 - **Which box a refusal names** when several would fall or be crushed, and that too little support is reported first.
 

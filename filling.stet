@@ -67,8 +67,15 @@ pub fn Strategy.rank(self, box: Box) -> (i128, Int, i128) {
   (-stop, -strength, -box.volume())
 }
 
-// Puts as many of the waiting boxes as it can into an empty load, offering them in order.
-pub fn fill(take load: Load, sweep: Sweep, boxes: [Box], waiting: [Size]) -> Filling {
+// Puts as many of the waiting boxes as it can into an empty load, offering them in order. Those
+// with first claim take all the room that they can before the others are offered.
+pub fn fill(
+  take load: Load,
+  sweep: Sweep,
+  boxes: [Box],
+  waiting: [Size],
+  has_first_claim: pure fn(Size) -> Bool,
+) -> Filling {
   proved require load.placements.is_empty() and every id in waiting { id < boxes.size }
   claim result.load.has_terms_of(old load) and result.load.draws_from(boxes)
   claim every id: Size {
@@ -82,19 +89,45 @@ pub fn fill(take load: Load, sweep: Sweep, boxes: [Box], waiting: [Size]) -> Fil
 
   var corners = Corners.new(load.container, sweep, thinnest)
   var weak_spots = WeakSpots.new()
-  var queue = copy waiting
+  claimants = waiting.filter(id => has_first_claim(id))
+  refused = offer_in_rounds(edit load, edit corners, edit weak_spots, boxes, claimants)
+  rest = refused.map(leftover => leftover.id) + waiting.filter(id => not has_first_claim(id))
+  leftovers = offer_in_rounds(edit load, edit corners, edit weak_spots, boxes, rest)
+  Filling { load, leftovers }
+}
 
-  // A box that was refused may find support on one that came after it. So go round until nothing
-  // more fits, which also makes each reason true of the finished load.
+// A box that was refused may find support on one that came after it. So this goes round until
+// nothing more fits, which also makes each reason true of the load as it ends up.
+fn offer_in_rounds(
+  edit load: Load,
+  edit corners: Corners,
+  edit weak_spots: WeakSpots,
+  boxes: [Box],
+  waiting: [Size],
+) -> List<Leftover> {
+  proved require load.draws_from(boxes) and corners.follow(load)
+  proved require every id in waiting { is_offerable(id, boxes, corners) }
+  claim corners.follow(load) and corners.thinnest == old corners.thinnest
+  claim every leftover in result { is_offerable(leftover.id, boxes, corners) }
+  claim load.has_terms_of(old load)
+    and load.draws_from(boxes)
+    and are_explained(result, boxes, load)
+  claim every id: Size {
+    load.times_placed(id) + times_left(result, id)
+      == (old load).times_placed(id) + waiting.count(it => it == id)
+  }
+
+  var queue = copy waiting
   loop {
     invariant every id: Size {
-      load.times_placed(id) + queue.count(it => it == id) == waiting.count(it => it == id)
+      load.times_placed(id) + queue.count(it => it == id)
+        == (old load).times_placed(id) + waiting.count(it => it == id)
     }
 
     decreases queue.size
 
     leftovers = offer_each(edit load, edit corners, edit weak_spots, boxes, queue)
-    if leftovers.size >= queue.size { return Filling { load, leftovers } }
+    if leftovers.size >= queue.size { return leftovers }
     queue = leftovers.map(leftover => leftover.id)
   }
 }

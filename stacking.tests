@@ -22,7 +22,37 @@ test "the plan is the first that leaves the least volume, in the fewest containe
     samples.any(one => 2 * samples.count(other => other.sides == one.sides) > samples.size)
   plans = Strategy.all
     .filter(strategy => has_door or is_mostly_one_size or strategy is not :plain_walls)
-    .map(strategy => pack_by(strategy, boxes, containers, 75))
+    .map(strategy => pack_by(strategy, boxes, containers, 75, FirstClaims()))
+  expect plans.min_by(plan => (volume_left(plan, boxes), plan.loads.size))
+    == pack(boxes, containers)
+}
+
+test "first claims are only used if a box is left, a container is empty and the plan is better" (
+  samples: List<Sample>,
+  bins: List<(Side, Side, Side, Side, Side?)>,
+) {
+  boxes = samples.map(sample => sample.box())
+  containers = bins.map(((length, width, height, half_weight, opening)) => Container {
+    length,
+    width,
+    height,
+    max_weight: 2 * half_weight,
+    door: opening.map(side => Door { width: side, height: side }),
+  })
+
+  // A container could take a box if it does when that's all there is.
+  var first_claims = FirstClaims()
+  for id, box in boxes {
+    for container_id, container in containers {
+      if pack([box], [container]).leftovers.is_empty() { first_claims[id] = container_id }
+    }
+  }
+
+  var plans: List<Plan> = [best_plan(boxes, containers, 75, FirstClaims())]
+  if plans[0].leftovers.size > 0 and plans[0].loads.size < containers.size {
+    plans.push(best_plan(boxes, containers, 75, first_claims))
+  }
+
   expect plans.min_by(plan => (volume_left(plan, boxes), plan.loads.size))
     == pack(boxes, containers)
 }

@@ -35,3 +35,21 @@ test "cartons leave room in the van for a pole, with doors or without" {
   expect plan.leftovers == []
   expect plan.loads[0].container_id == 0 and plan.loads[0].placements.any(it => it.id == 100)
 }
+
+test "a pole gets no first claim if that would place less" {
+  tiny = Container { length: 1, width: 1, height: 1 }
+  expect contents(pack([crate, crate, pole], [long, short, tiny])) == [(0, [0, 1])]
+}
+
+test "a pole gets no first claim if every container is in use" {
+  boxes = [box(1200, 1000, 500), box(1200, 1000, 500), pole]
+  frail = Container { ..long, max_weight: 1 }
+  expect contents(pack(boxes, [frail, short])) == [(0, [0]), (1, [1])]
+  expect contents(pack(boxes, [frail, short, short])) == [(0, [2]), (1, [0, 1])]
+}
+
+test "a box has no claim on a container if a later one could take it, even one that gets full" {
+  beam = box(2400, 600, 600)
+  plan = pack([crate, crate, beam, beam], [long, long, short, short])
+  expect contents(plan) == [(0, [0, 1]), (1, [2])] and plan.leftovers.map(it => it.id) == [3]
+}
