@@ -1,0 +1,29 @@
+// Packs the kinds of cargo that README.md gives times for, beyond those in main.stet. It fails if
+// one is much slower than parcels, or leaves more boxes over than it used to.
+
+import stacking { Box }
+import ./yardstick { Yardstick, twenty_foot }
+
+fn book(i: Int) -> Box {
+  Box { length: 180 + 10 * (i % 13), width: 110 + 10 * (i % 11), height: 5 + i % 36, weight: 500 }
+}
+
+fn panel(i: Int) -> Box {
+  Box { length: 400 + 10 * (37 * i % 81), width: 300 + 10 * (53 * i % 61), height: 3, weight: 500 }
+}
+
+fn main() -> u8 {
+  yardstick = Yardstick.new(10_000)
+  jobs = [
+    // name, boxes, container, most that may be left
+    ("books", List.filled_by(10_000, book), twenty_foot, 0),
+    ("more books", List.filled_by(20_000, book), twenty_foot, 0),
+    ("panels", List.filled_by(10_000, panel), twenty_foot, 355),
+  ]
+
+  for (name, boxes, container, most_left) in jobs {
+    if yardstick.pack_within(4, name, boxes, container).leftovers.size > most_left { return 1 }
+  }
+
+  0
+}
