@@ -1,0 +1,36 @@
+// Draws cargo of each kind that's hard to search, and fails if any takes much longer than parcels.
+
+import random
+import stacking { Box, Container, Door }
+import ./yardstick { Yardstick, twenty_foot }
+
+const count = 5000
+
+// Anything from books to panels, from one thickness to many.
+fn flat_boxes(edit rng: random.Rng) -> List<Box> {
+  least = 100 + rng.below(200)
+  thinnest = 3 + rng.below(5)
+  thicknesses = 1 + rng.below(30)
+  List.filled_by(count, _ => Box {
+    length: least + 10 * rng.below(least / 10),
+    width: least + 10 * rng.below(least / 10),
+    height: thinnest + rng.below(thicknesses),
+    weight: 100 + rng.below(900),
+  })
+}
+
+const doors: List<Door?> = [
+  none,
+  Door { width: 2340, height: 2280 },
+  Door { width: 2340, height: 2280, reach: 600 },
+]
+
+fn main() {
+  yardstick = Yardstick.new(count)
+  var rng = random.new(1)
+  for draw in 0..9 {
+    container = Container { ..twenty_foot, door: doors[draw % 3] }
+    min_support = 50 + rng.below(51)
+    yardstick.pack_within(2, "flat boxes {draw}", flat_boxes(edit rng), container, min_support)
+  }
+}
