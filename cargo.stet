@@ -78,6 +78,12 @@ internal fn Box.size(self) -> (Length, Length, Length) { (@length, @width, @heig
 
 internal fn Box.thinnest_side(self) -> Length { min(@length, min(@width, @height)) }
 
+// Its base has no side that's shorter than this, in any orientation that it allows.
+internal fn Box.narrowest_base(self) -> Length {
+  stays_upright = @orientations.all(it => it is :upright | :upright_turned)
+  if stays_upright { min(@length, @width) } else { @thinnest_side() }
+}
+
 internal fn Container.holds(self, extent: Extent) -> Bool {
   extent.length <= @length and extent.width <= @width and extent.height <= @height
 }

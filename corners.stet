@@ -1,7 +1,9 @@
 // The corners where the next box could go, which are made by the walls and by earlier boxes. This
 // only proposes positions, and Load.add decides.
 
-import ./cargo { Container, Extent, Length, longest }
+part columns
+
+import ./cargo { Box, Container, Extent, Length, Orientation, longest }
 import ./frontage { Frontage }
 import ./load {
   Contact, Load, are_apart, are_on, base_is_touched_once, contact_area, touching_area, are_in_order,
@@ -50,8 +52,11 @@ pub fn Corner.narrowest_way(self) -> Int { min(@length, min(@width, @height)) }
 // Takes away the room that a box fills, along with all the room under it.
 fn Corner.avoid(edit self, space: Space) {
   if space.top() <= @point.z or space.x_end() <= @point.x or space.y_end() <= @point.y { return }
-  length = max(space.x - @point.x, 0)
-  width = max(space.y - @point.y, 0)
+  @keep_out(max(space.x - @point.x, 0), max(space.y - @point.y, 0))
+}
+
+// Takes away the room that's beyond both this length and this width.
+fn Corner.keep_out(edit self, length: Position, width: Position) {
   if length >= @length or width >= @width { return }
   if @obstacles.any(it => it.length <= length and it.width <= width) { return }
 
@@ -68,8 +73,6 @@ fn Corner.span(self) -> Space {
   @space_for(Extent { length: @length, width: @width, height: @height })
 }
 
-fn Corner.is_covered(self) -> Bool { @length == 0 or @width == 0 }
-
 // Takes note of a box that even the thinnest one at this corner would meet on its way to the door.
 fn Corner.look_past(edit self, space: Space, thinnest: Length) {
   proved require space.x_end() <= longest
@@ -85,8 +88,11 @@ pub type Corners {
   pub readonly sweep: Sweep,
   // The shortest side of any box. A corner with less room than this is closed.
   pub readonly thinnest: Length,
-  // These are in the order of the sweep.
+  // No box has a base with a shorter side than this.
+  narrowest: Length,
+  // The corners that are worth trying, in the order of the sweep.
   pub readonly open: List<Corner> = [],
+  columns: List<Column> = [],
   // These are in the order of loading.
   filled: List<Space> = [],
   steps_by_top: Map<Int, List<Size>> = Map(),
@@ -95,7 +101,7 @@ pub type Corners {
 }
   claim every corner in @open { corner.narrowest_way() > 0 }
   claim are_apart(@filled)
-  claim every space in @filled { space.x_end() <= longest }
+  claim every space in @filled { space.x_end() <= longest and space.top() <= longest }
   claim every _, level in @steps_by_top {
     every i, step in level {
       step < @filled.size and every j in 0..i { level[j] < step }
@@ -120,13 +126,19 @@ pub spec fn Corners.follow(self, load: Load) -> Bool {
     and (not @filled.is_empty() or @are_fresh())
 }
 
-pub fn Corners.new(container: Container, sweep: Sweep, thinnest: Length) -> Corners {
+pub fn Corners.new(
+  container: Container,
+  sweep: Sweep,
+  thinnest: Length,
+  narrowest: Length,
+) -> Corners {
   claim result.container == container and result.thinnest == thinnest
   claim result.filled.is_empty() and result.are_fresh()
 
   frontage = container.door?.reach.map(reach => Frontage.new(reach))
-  var corners = Corners { container, sweep, thinnest, frontage }
-  corners.offer(Point { x: 0, y: 0, z: 0 })
+  var corners = Corners { container, sweep, thinnest, narrowest, frontage }
+  corners.columns.push(Column { x: 0, y: 0, levels: [0], listed: [0] })
+  corners.list(0, 0)
   corners
 }
 
@@ -184,45 +196,29 @@ pub fn Corners.fill(edit self, space: Space) {
     for edit corner in @open { corner.look_past(space, @thinnest) }
   }
 
-  var covered = List<Point>()
   for edit corner in @open {
     corner.avoid(space)
-    if corner.is_covered() {
-      covered.push(corner.point)
-    } else if corner.point.z == space.top() {
+    if corner.point.z == space.top() {
       span = corner.span()
       corner.footing = min(corner.footing + span.area_on(space), span.base_area())
     }
   }
 
-  // A box that isn't at a corner was moved toward the door. It stands in for one at the corners in
-  // line behind it, or nothing would be tried beside it or in front of it.
-  if not covered.has(Point { x: space.x, y: space.y, z: space.z }) {
-    for corner in @open {
-      point = corner.point
-      if point.x < space.x and point.y == space.y and point.z == space.z { covered.push(point) }
-    }
+  @open.retain(corner => corner.narrowest_way() >= @thinnest)
+  displaced = displace(edit @columns, space, @thinnest)
+  @offer(space.x, space.y, [space.top()])
+  for it in displaced {
+    @offer(space.x_end(), it.y, it.levels)
+    @offer(it.x, space.y_end(), it.levels)
   }
 
-  @open.retain(corner => corner.narrowest_way() >= @thinnest)
-  @offer(Point { x: space.x, y: space.y, z: space.top() })
-  for point in covered {
-    @offer(Point { ..point, x: space.x_end() })
-    @offer(Point { ..point, y: space.y_end() })
-  }
+  @relist()
 }
 
-// Opens a corner at the point, unless there is one already or no box has room there. It needs no
-// footing yet, since a later box may give it some.
-fn Corners.offer(edit self, point: Point) {
-  proved require point.x <= @container.length
-    and point.y <= @container.width
-    and point.z <= @container.height
-
-  rank = @sweep.rank(point)
-  at = @open.partition_point(corner => @sweep.rank(corner.point) < rank)
-  if @open.get(at) is some(next) and next.point == point { return }
-
+// Adds the corner at this height in a column to the open ones.
+fn Corners.list(edit self, column_at: Size, z: Position) {
+  column = @columns[column_at]
+  point = Point { x: column.x, y: column.y, z }
   var corner = Corner {
     point,
     length: @container.length - point.x,
@@ -230,10 +226,8 @@ fn Corners.offer(edit self, point: Point) {
     height: @container.height - point.z,
   }
 
-  // The latest boxes are the likeliest to be in the way.
-  for space in reverse @filled {
-    if corner.narrowest_way() < @thinnest { return }
-    corner.avoid(space)
+  for it in column.neighbors {
+    if it.top > z { corner.keep_out(it.length, it.width) }
   }
 
   if corner.narrowest_way() < @thinnest { return }
@@ -243,7 +237,18 @@ fn Corners.offer(edit self, point: Point) {
     for space in @filled { corner.look_past(space, @thinnest) }
   }
 
-  @open.insert(at, corner)
+  @open.insert(@place_in_sweep(point), corner)
+}
+
+// Takes a corner out of the open ones, unless it has been closed already.
+fn Corners.drop(edit self, point: Point) {
+  at = @place_in_sweep(point)
+  if @open.get(at)?.point == point { _ = @open.remove(at) }
+}
+
+fn Corners.place_in_sweep(self, point: Point) -> Size {
+  rank = @sweep.rank(point)
+  @open.partition_point(corner => @sweep.rank(corner.point) < rank)
 }
 
 fn Sweep.rank(self, point: Point) -> (Int, Int, Int) {

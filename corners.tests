@@ -1,13 +1,15 @@
+import random
 import ./cargo { Door, Reach }
 
 const crate = Container { length: 8, width: 8, height: 8 }
 
 fn Corners.points(self) -> List<(Int, Int, Int)> {
-  @open.map(corner => (corner.point.x, corner.point.y, corner.point.z))
+  points = @columns.flat_map(it => it.levels.map(z => Point { x: it.x, y: it.y, z }))
+  points.sorted_by(point => @sweep.rank(point)).map(point => (point.x, point.y, point.z))
 }
 
 fn after_one_box(sweep: Sweep, extent: Extent) -> Corners {
-  var corners = Corners.new(crate, sweep, 1)
+  var corners = Corners.new(crate, sweep, 1, 1)
   corners.fill(Space.at(0, 0, 0, extent))
   corners
 }
@@ -35,7 +37,7 @@ test "a corner's room and support agree with a look at every box" (
   moves: List<Move>,
   sweep: Sweep,
 ) {
-  var corners = Corners.new(crate, sweep, 1)
+  var corners = Corners.new(crate, sweep, 1, 1)
   for move in moves {
     extent = Extent { length: move.length, width: move.width, height: move.height }
     for corner in corners.open {
@@ -56,7 +58,7 @@ test "a corner's room and support agree with a look at every box" (
 }
 
 test "a gap that's too thin for any box isn't a corner" {
-  var corners = Corners.new(crate, :back_first, 2)
+  var corners = Corners.new(crate, :back_first, 2, 2)
   corners.fill(Space { x: 0, y: 0, z: 0, length: 6, width: 7, height: 7 })
   expect corners.points() == [(6, 0, 0)]
 }
@@ -71,11 +73,67 @@ test "a corner is shut in by a box in front of it, unless another could be moved
   cases: List<(Reach?, Bool)> = [(none, true), (4, true), (3, false)]
   for (reach, is_shut_in) in cases {
     door = Door { width: 8, height: 8, reach }
-    var corners = Corners.new(Container { ..crate, door }, :back_first, 1)
+    var corners = Corners.new(Container { ..crate, door }, :back_first, 1, 1)
     corners.fill(Space { x: 0, y: 0, z: 0, length: 2, width: 8, height: 1 })
     corners.fill(Space { x: 2, y: 0, z: 0, length: 2, width: 8, height: 2 })
     corners.fill(Space { x: 4, y: 0, z: 0, length: 4, width: 8, height: 1 })
     expect corners.open.filter(it => corners.is_shut_in(it)).map(it => it.point)
       == if is_shut_in { [Point { x: 0, y: 0, z: 1 }] } else { [] }
   }
+}
+
+// Where a box would come to rest, going by every box in the load.
+fn Corners.landing(self, space: Space) -> Int {
+  @filled.filter(other => other.shares_column(space)).map(other => other.top()).max() else 0
+}
+
+test "the open corners have room if any corner does, and include each that gives support" (
+  seed: u32,
+  sweep: Sweep,
+  reach: Side?,
+) {
+  var rng = random.new(seed)
+  tall = Container { length: 14, width: 9, height: 40, door: Door { width: 9, height: 40, reach } }
+  var corners = Corners.new(tall, sweep, 1, 2)
+  for _ in 0..80 {
+    box = Box {
+      length: 2 + rng.below(4),
+      width: 2 + rng.below(4),
+      height: 1 + rng.below(2),
+      weight: 1,
+    }
+
+    corners.list_for_moving(box)
+    extent = box.extent(:upright)
+    roomy = corners.points()
+      .map(((x, y, z)) => Space.at(x, y, z, extent))
+      .filter(space => space.is_inside(tall) and corners.landing(space) <= space.z)
+    listed = corners.open.filter(it => it.has_room(extent)).map(it => it.space_for(extent))
+    expect listed == roomy.filter(space => listed.has(space))
+    expect listed.is_empty() == roomy.is_empty()
+
+    var spots = List<Space>()
+    for space in roomy {
+      moved = corners.frontage?.within_reach(space) else space
+      for spot in [space, moved] {
+        if corners.landing(spot) != spot.z { continue }
+        expect listed.has(space)
+        spots.push(spot)
+      }
+    }
+
+    // The first few spots make stacks with overhangs.
+    corners.fill(rng.choice(spots.first_items(3)) else continue)
+  }
+}
+
+test "the corners beside a stack of flat boxes aren't all kept open" {
+  var corners = Corners.new(Container { ..crate, height: 99 }, :back_first, 1, 1)
+  for z in 0..50 {
+    corners.fill(Space { x: 0, y: 0, z, length: 4, width: 8, height: 1 })
+  }
+
+  expect corners.points().size == 51
+  expect corners.open.map(it => it.point)
+    == [Point { x: 0, y: 0, z: 50 }, Point { x: 4, y: 0, z: 0 }]
 }

@@ -84,10 +84,10 @@ pub fn fill(
 
   claim are_explained(result.leftovers, boxes, result.load)
 
-  thinnest = waiting.map(id => boxes[id].thinnest_side()).min()
-    else return Filling { load, leftovers: [] }
-
-  var corners = Corners.new(load.container, sweep, thinnest)
+  if waiting.is_empty() { return Filling { load, leftovers: [] } }
+  thinnest = waiting.map(id => boxes[id].thinnest_side()).min() else never
+  narrowest = waiting.map(id => boxes[id].narrowest_base()).min() else never
+  var corners = Corners.new(load.container, sweep, thinnest, narrowest)
   var weak_spots = WeakSpots.new()
   claimants = waiting.filter(id => has_first_claim(id))
   refused = offer_in_rounds(edit load, edit corners, edit weak_spots, boxes, claimants)
@@ -183,8 +183,8 @@ fn place(edit load: Load, edit corners: Corners, edit weak_spots: WeakSpots, id:
   claim corners.follow(load) and corners.thinnest == old corners.thinnest
   claim if fails reason { load == old load and load.explains(box, reason) }
 
-  (orientation, space) = find_spot_in_wall(load, corners, edit weak_spots, box)
-    else find_spot(load, corners, edit weak_spots, box)
+  (orientation, space) = find_spot_in_wall(load, edit corners, edit weak_spots, box)
+    else find_spot(load, edit corners, edit weak_spots, box)
   corners.fill(load.add(id, box, orientation, space.x, space.y))
 }
 
@@ -192,15 +192,19 @@ fn place(edit load: Load, edit corners: Corners, edit weak_spots: WeakSpots, id:
 // turned to fill the top of a wall could overhang it, and keep the next wall out.
 fn find_spot_in_wall(
   load: Load,
-  corners: Corners,
+  edit corners: Corners,
   edit weak_spots: WeakSpots,
   box: Box,
 ) -> (Orientation, Space)? {
   proved require corners.follow(load) and corners.thinnest <= box.thinnest_side()
+  claim corners.follow(load) and corners.thinnest == old corners.thinnest
 
   if corners.sweep is not :in_walls { return none }
   orientation = try box.best_for_rows(load.container)
-  find_spot(load, corners, edit weak_spots, Box { ..box, orientations: [orientation] }) catch _ {
+  find_spot(load, edit corners, edit weak_spots, Box {
+    ..box,
+    orientations: [orientation],
+  }) catch _ {
     return none
   }
 }
@@ -208,11 +212,12 @@ fn find_spot_in_wall(
 // Finds the first corner that can take the box, and the orientation that suits that corner best.
 fn find_spot(
   load: Load,
-  corners: Corners,
+  edit corners: Corners,
   edit weak_spots: WeakSpots,
   box: Box,
 ) -> (Orientation, Space) fails Reason {
   proved require corners.follow(load) and corners.thinnest <= box.thinnest_side()
+  claim corners.follow(load) and corners.thinnest == old corners.thinnest
   claim if succeeds {
     box.orientations.has(result.0)
       and passes_as(box, result.0, load.container)
@@ -229,6 +234,7 @@ fn find_spot(
   if not box.gets_inside(load.container) { fail :wont_pass_door }
   if not load.can_take_weight(box) { fail :too_heavy }
 
+  corners.list_for_moving(box)
   thinnest = box.thinnest_side()
   has_door = load.container.door is not none
   may_move = corners.frontage is not none

@@ -4,20 +4,22 @@
 // This only proposes positions, and Load.add decides.
 
 import ./cargo { Reach, longest }
-import ./space { Space }
+import ./space { Position, Space }
 
 pub type Frontage {
   reach: Reach,
-  // These are in the order of their faces toward the door, with the nearest to it last.
+  // These are in the order of their faces toward the door, with the nearest to it last. A box
+  // that's wholly under another is left out.
   spaces: List<Space> = [],
 }
-  claim every space in @spaces { space.x + space.length <= longest }
+  claim every space in @spaces { space.x_end() <= longest and space.top() <= longest }
 
 pub fn Frontage.new(reach: Reach) -> Frontage { Frontage { reach } }
 
 pub fn Frontage.fill(edit self, space: Space) {
-  proved require space.x_end() <= longest
+  proved require space.x_end() <= longest and space.top() <= longest
 
+  @spaces.retain(other => not space.hides(other))
   @spaces.insert(@spaces.partition_point(other => other.x_end() <= space.x_end()), space)
 }
 
@@ -34,12 +36,16 @@ pub fn Frontage.could_move_to(self, x_end: Int) -> Bool {
   @spaces.last() is some(nearest) and x_end <= nearest.x_end() - @reach
 }
 
-// Whether no box is in this space or above it.
-pub fn Frontage.has_room(self, space: Space) -> Bool {
+// The height at which a box would come to rest, if it were lowered through this space.
+pub fn Frontage.landing(self, space: Space) -> Position {
+  var height = 0
   for other in reverse @spaces {
     if other.x_end() <= space.x { break }
-    if other.shares_column(space) and other.top() > space.z { return false }
+    if other.shares_column(space) { height = max(height, other.top()) }
   }
 
-  true
+  height
 }
+
+// Whether no box is in this space or above it.
+pub fn Frontage.has_room(self, space: Space) -> Bool { @landing(space) <= space.z }

@@ -24,3 +24,10 @@ test "a box has room on top of the others or in front of them" {
   expect frontage.has_room(block(10, 0, 3)) and not frontage.has_room(block(9, 0, 3))
   expect frontage.has_room(Space { ..block(9, 0, 3), z: 2 })
 }
+
+test "a box that's wholly under another is forgotten, and one that shows isn't" {
+  var frontage = frontage_of(0)
+  frontage.fill(Space { ..block(0, 0, 10), z: 2, width: 4 })
+  expect frontage.spaces.map(space => (space.y, space.z)) == [(4, 0), (0, 2), (2, 0)]
+  expect frontage.landing(block(9, 2, 3)) == 4 and frontage.landing(block(10, 2, 3)) == 2
+}

@@ -35,6 +35,11 @@ internal fn Space.shares_column(self, other: Space) -> Bool {
   @x < other.x_end() and other.x < @x_end() and @y < other.y_end() and other.y < @y_end()
 }
 
+// Whether the other lies wholly within this one, when they're seen from above.
+internal fn Space.hides(self, other: Space) -> Bool {
+  @x <= other.x and other.x_end() <= @x_end() and @y <= other.y and other.y_end() <= @y_end()
+}
+
 // Whether the two overlap across the container's width.
 internal fn Space.shares_lane(self, other: Space) -> Bool {
   @y < other.y_end() and other.y < @y_end()

@@ -201,6 +201,25 @@ test "crowded plans of thicker boxes keep every rule" (seed: u32, min_support: P
   audit(boxes, [Container { length: 13, width: 11, height: 10 }], min_support)
 }
 
+// These leave a corner at nearly every height beside their stacks.
+test "crowded plans of flat boxes keep every rule" (
+  seed: u32,
+  has_door: Bool,
+  reach: Small?,
+  min_support: Percent,
+) {
+  boxes = crowd(seed).map(box => Box {
+    ..box,
+    length: box.length + 1,
+    width: box.width + 1,
+    weight: 0,
+    orientations: any_side_up[..2],
+  })
+
+  door: Door? = if has_door { Door { width: 7, height: 4, reach } } else { none }
+  audit(boxes, [Container { length: 12, width: 7, height: 24, door }], min_support)
+}
+
 test "crowded plans are tall, and meet each rule about stacking" {
   var reasons = List<Reason>(), bridges = 0
   for seed in 0..20 {
