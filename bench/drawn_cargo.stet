@@ -1,7 +1,7 @@
 // Draws cargo of each kind that's hard to search, and fails if any takes much longer than parcels.
 
 import random
-import stacking { Box, Container, Door }
+import stacking { Box, Container, Door, any_side_up }
 import ./yardstick { Yardstick, twenty_foot }
 
 const count = 5000
@@ -19,6 +19,21 @@ fn flat_boxes(edit rng: random.Rng) -> List<Box> {
   })
 }
 
+// Cartons of one size that can't be stacked to the roof, of one weight or of many.
+fn weak_cartons(edit rng: random.Rng) -> List<Box> {
+  carton = Box {
+    length: 100 + 10 * rng.below(10),
+    width: 60 + 10 * rng.below(10),
+    height: 40 + 10 * rng.below(10),
+    weight: 100,
+    max_load: 100 + rng.below(900),
+    orientations: any_side_up[..1 + rng.below(6)],
+  }
+
+  weights = if rng.below(2) == 0 { 1 } else { 200 }
+  List.filled_by(count, _ => Box { ..carton, weight: 100 + rng.below(weights) })
+}
+
 const doors: List<Door?> = [
   none,
   Door { width: 2340, height: 2280 },
@@ -32,5 +47,6 @@ fn main() {
     container = Container { ..twenty_foot, door: doors[draw % 3] }
     min_support = 50 + rng.below(51)
     yardstick.pack_within(2, "flat boxes {draw}", flat_boxes(edit rng), container, min_support)
+    yardstick.pack_within(2, "weak cartons {draw}", weak_cartons(edit rng), container, min_support)
   }
 }
