@@ -3,7 +3,7 @@
 
 part columns
 
-import ./cargo { Box, Container, Extent, Length, Orientation, longest }
+import ./cargo { Box, Container, Extent, Length, Orientation, Weight, longest }
 import ./frontage { Frontage }
 import ./load {
   Contact, Load, are_apart, are_on, base_is_touched_once, contact_area, touching_area, are_in_order,
@@ -20,6 +20,12 @@ data Point { x: Position, y: Position, z: Position }
 // Something in the way of a box that's both longer and wider than this.
 data Obstacle { length: Int, width: Int }
 
+// A box of this extent is sure to be refused at a corner if it weighs more than the most.
+pub data Limit { extent: Extent, most: Int }
+
+// A corner remembers enough limits for a few sizes of box. More would take too long to look up.
+const most_limits = 24
+
 // A point with nothing above it. A box would extend from it toward higher x, y and z.
 pub type Corner {
   point: Point,
@@ -34,6 +40,8 @@ pub type Corner {
   // With a door, no box can begin before this x at the corner's y and z, since another would be in
   // its place or in front of it.
   clear_from: Position = 0,
+  // Later boxes only add to the weight below, so a limit holds until one changes its contacts.
+  limits: List<Limit> = [],
 }
 
 pub fn Corner.space_for(self, extent: Extent) -> Space {
@@ -48,6 +56,10 @@ pub fn Corner.has_room(self, extent: Extent) -> Bool {
 }
 
 pub fn Corner.narrowest_way(self) -> Int { min(@length, min(@width, @height)) }
+
+pub fn Corner.rules_out(self, extent: Extent, weight: Weight) -> Bool {
+  @limits.any(it => it.extent == extent and weight > it.most)
+}
 
 // Takes away the room that a box fills, along with all the room under it.
 fn Corner.avoid(edit self, space: Space) {
@@ -182,6 +194,16 @@ pub inline fn Corners.contacts(self, space: Space) -> List<Contact> {
   found
 }
 
+// Records a limit for the open corner at this place in the sweep.
+pub fn Corners.remember(edit self, at: Size, limit: Limit) {
+  proved require at < @open.size
+
+  edit limits = @open[at].limits
+  limits.retain(it => it.extent != limit.extent)
+  if limits.size >= most_limits { limits.clear() }
+  limits.push(limit)
+}
+
 // Records a box that has been loaded. It makes a corner on its top, and each corner that it covers
 // moves out to its two far sides.
 pub fn Corners.fill(edit self, space: Space) {
@@ -201,6 +223,9 @@ pub fn Corners.fill(edit self, space: Space) {
     if corner.point.z == space.top() {
       span = corner.span()
       corner.footing = min(corner.footing + span.area_on(space), span.base_area())
+      corner.limits.retain(
+        it => not Space.at(span.x, span.y, span.z, it.extent).shares_column(space)
+      )
     }
   }
 

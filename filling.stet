@@ -1,11 +1,12 @@
 // The search that fills one container.
 
 import ./cargo { Box, Container, Orientation }
-import ./corners { Corners, Sweep }
+import ./corners { Corners, Limit, Sweep }
 import ./load {
-  Load, Reason, can_enter, checks_passed, closer, contact_area, enters_as, fits_as, passes_as,
+  Contact, Load, Reason, are_on, can_enter, checks_passed, closer, contact_area, enters_as, fits_as,
+  passes_as,
 }
-import ./space { Space }
+import ./space { Position, Space }
 import ./weak_spots { WeakSpots }
 
 pub data Leftover { id: Size, reason: Reason }
@@ -201,13 +202,12 @@ fn find_spot_in_wall(
 
   if corners.sweep is not :in_walls { return none }
   orientation = try box.best_for_rows(load.container)
-  find_spot(load, edit corners, edit weak_spots, Box {
-    ..box,
-    orientations: [orientation],
-  }) catch _ {
-    return none
-  }
+  in_rows = Box { ..box, orientations: [orientation] }
+  find_spot(load, edit corners, edit weak_spots, in_rows) catch _ { return none }
 }
+
+// With fewer boxes than this in the load, it's quicker to repeat an attempt than to remember it.
+const many_boxes = 150
 
 // Finds the first corner that can take the box, and the orientation that suits that corner best.
 fn find_spot(
@@ -238,9 +238,13 @@ fn find_spot(
   thinnest = box.thinnest_side()
   has_door = load.container.door is not none
   may_move = corners.frontage is not none
+  is_crowded = load.placements.size >= many_boxes
   var reason = Reason.no_room
-  for tried, corner in corners.open {
+  var limits = List<Limit>(), moves = Set<(Position, Position, Orientation)>()
+  for tried in 0..corners.open.size {
     invariant if load.placements.is_empty() { tried == 0 } else { load.is_to_blame(box, reason) }
+
+    corner = corners.open[tried]
 
     // A corner with nothing under it can do no more than turn :no_room into :unsupported, unless
     // the box may be moved on from there.
@@ -269,17 +273,30 @@ fn find_spot(
       if not corner.has_room(extent) or not load.container.lets_in(extent) { continue }
       if best is not none and corners.capacity(corner, extent) <= best_capacity { continue }
       at_corner = corner.space_for(extent)
+
+      // No reason is closer than crushing, so after that one refusal is as good as another.
+      uses_limits = is_crowded and reason is :would_crush(_)
       space = {
         // Most attempts end here, without a search for their contacts.
         if not load.is_supported(at_corner, corner.footing) { fail Reason.unsupported }
+        if uses_limits and corner.rules_out(extent, box.weight) { fail reason }
         rests_on = corners.contacts(at_corner)
+        if uses_limits {
+          most = most_weight(load, weak_spots, at_corner, rests_on)
+          limits.push(Limit { extent, most })
+          if box.weight > most { fail reason }
+        }
+
         load.check_footing(box, at_corner, rests_on)
         weak_spots.check_weight(load, box, rests_on)
         at_corner
       } catch refusal {
         reason = closer(reason, refusal)
         if not may_move { continue }
-        try_nearer_door(load, corners, edit weak_spots, box, at_corner, refusal) catch other {
+
+        // It would be moved to the same place from each corner in a line.
+        if is_crowded and not moves.add((at_corner.y, at_corner.z, orientation)) { continue }
+        try_nearer_door(load, corners, edit weak_spots, box, at_corner, reason) catch other {
           reason = closer(reason, other)
           continue
         }
@@ -289,10 +306,20 @@ fn find_spot(
       best_capacity = corners.capacity(corner, extent)
     }
 
+    for limit in limits { corners.remember(tried, limit) }
+    limits.clear()
     if best is some(spot) { return spot }
   }
 
   fail reason
+}
+
+// A box that weighs more than this is sure to be refused on these contacts.
+fn most_weight(load: Load, weak_spots: WeakSpots, space: Space, rests_on: [Contact]) -> Int {
+  proved require are_on(rests_on, load.placements.size)
+
+  if not load.is_supported(space, contact_area(rests_on)) { return -1 }
+  weak_spots.most_weight(load, rests_on)
 }
 
 // Tries a box again just far enough nearer the door, if others stick out too far for it in a space
@@ -316,6 +343,11 @@ fn try_nearer_door(
 
   // The refusal is already at least as close as either of these would be.
   if not load.is_supported(moved, contact_area(rests_on)) or not frontage.has_room(moved) {
+    fail refusal
+  }
+
+  // This is much quicker than the check for access.
+  if refusal is :would_crush(_) and box.weight > weak_spots.most_weight(load, rests_on) {
     fail refusal
   }
 

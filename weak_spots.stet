@@ -4,7 +4,7 @@
 //
 // What's remembered can only refuse a box. The load itself checks each one that's accepted.
 
-import ./cargo { Box }
+import ./cargo { Box, heaviest }
 import ./load { Contact, Load, Reason, are_on }
 
 pub type WeakSpots {
@@ -33,6 +33,25 @@ pub fn WeakSpots.check_weight(edit self, load: Load, box: Box, rests_on: [Contac
   }
 }
 
+// A box on these contacts is sure to crush a known weak one if it weighs more than this.
+pub fn WeakSpots.most_weight(self, load: Load, rests_on: [Contact]) -> Int {
+  proved require are_on(rests_on, load.placements.size)
+
+  var most = heaviest
+  last = rests_on.last() else return most
+  row = @fractions.get(last.step) else return most
+  for weak, _ in row {
+    bearable = load.spare_strength(weak) * (1.0 + margin) / @fraction_to(weak, rests_on)
+    if bearable.to_int() is some(weight) { most = min(most, weight) }
+  }
+
+  most
+}
+
+fn WeakSpots.fraction_to(self, weak: Size, rests_on: [Contact]) -> F64 {
+  mean_by_area(rests_on, step => @fractions.get(step)?.get(weak) else 0.0)
+}
+
 // Returns the id of a box that's already known to be too weak for this one. Leaving out a contact
 // that isn't known can only understate the weight.
 fn WeakSpots.find_crushed(self, load: Load, box: Box, rests_on: [Contact]) -> Size? {
@@ -42,7 +61,7 @@ fn WeakSpots.find_crushed(self, load: Load, box: Box, rests_on: [Contact]) -> Si
   last = try rests_on.last()
   for weak, _ in try @fractions.get(last.step) {
     if load.could_bear_all(weak, box) { continue }
-    fraction = mean_by_area(rests_on, step => @fractions.get(step)?.get(weak) else 0.0)
+    fraction = @fraction_to(weak, rests_on)
     if F64(box.weight) * fraction > load.spare_strength(weak) * (1.0 + margin) {
       return load.placements[weak].id
     }

@@ -26,10 +26,12 @@ test "as a stack grows, it refuses just what the load does, and remembers why" (
       box = plank(1, rng.below(30), 0)
       if load.gains_from(box, rests_on) succeeds {
         expect weak_spots.check_weight(load, box, rests_on) succeeds
+        expect box.weight <= weak_spots.most_weight(load, rests_on)
       } else {
         expect weak_spots.check_weight(load, box, rests_on) fails :would_crush(_)
         heavier = Box { ..box, weight: 2 * box.weight }
         expect weak_spots.find_crushed(load, heavier, rests_on) is not none
+        expect weak_spots.most_weight(load, rests_on) < heavier.weight
       }
     }
   }
@@ -48,5 +50,6 @@ test "a box that was found too weak still takes all that it has the strength for
   for _ in 0..2 {
     expect weak_spots.check_weight(load, plank(11, limit + 1, 0), rests_on) fails :would_crush(20)
     expect weak_spots.check_weight(load, plank(11, limit, 0), rests_on) succeeds
+    expect weak_spots.most_weight(load, rests_on) >= limit
   }
 }

@@ -220,6 +220,19 @@ test "crowded plans of flat boxes keep every rule" (
   audit(boxes, [Container { length: 12, width: 7, height: 24, door }], min_support)
 }
 
+// The search only remembers its refusals once a load has 150 boxes.
+test "large loads of weak cartons leave out none that a corner would take" {
+  set_time_limit(120s)
+  seed = each(0..8)
+  var rng = random.new(seed)
+  carton = Box { length: 3, width: 2, height: 1, weight: 1, max_load: 40 }
+  boxes = List.filled_by(260, _ => Box { ..carton, weight: 1 + rng.below(20), stop: rng.below(2) })
+  door: Door? = if seed % 2 == 0 { Door { width: 9, height: 9, reach: seed } } else { none }
+  plan = audit(boxes, [Container { length: 19, width: 13, height: 12, door }], 30 + 10 * seed)
+  expect plan.loads[0].placements.size > 160
+  expect plan.leftovers.any(it => it.reason is :would_crush(_))
+}
+
 test "crowded plans are tall, and meet each rule about stacking" {
   var reasons = List<Reason>(), bridges = 0
   for seed in 0..20 {
