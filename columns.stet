@@ -114,7 +114,7 @@ fn place_among(columns: [Column], x: Position, y: Position) -> Size {
 // They need no footing yet, since a later box may give them some.
 fn Corners.offer(edit self, x: Position, y: Position, levels: [Position]) {
   highest = levels.last() else return
-  if min(@container.length - x, @container.width - y) < @thinnest { return }
+  if not @is_clear_of_walls(Point { x, y, z: levels[0] }) { return }
 
   at = place_among(@columns, x, y)
   if not (@columns.get(at) is some(it) and it.x == x and it.y == y) {
@@ -179,6 +179,9 @@ fn Corners.relist(edit self) {
 // A box that's moved toward the door keeps its corner's height, so it may find support from a
 // corner that has none. This lists each such corner for the box.
 pub fn Corners.list_for_moving(edit self, box: Box) {
+  claim if @filled.is_empty() { @open == old @open }
+
+  if @filled.is_empty() { return }
   frontage = @frontage else return
 
   // Where a box is moved to is the same for each column with the same y.

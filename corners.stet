@@ -197,6 +197,7 @@ pub inline fn Corners.contacts(self, space: Space) -> List<Contact> {
 // Records a limit for the open corner at this place in the sweep.
 pub fn Corners.remember(edit self, at: Size, limit: Limit) {
   proved require at < @open.size
+  claim @open.size == old @open.size
 
   edit limits = @open[at].limits
   limits.retain(it => it.extent != limit.extent)
@@ -242,8 +243,11 @@ pub fn Corners.fill(edit self, space: Space) {
 
 // Adds the corner at this height in a column to the open ones.
 fn Corners.list(edit self, column_at: Size, z: Position) {
+  proved require column_at < @columns.size
+
   column = @columns[column_at]
   point = Point { x: column.x, y: column.y, z }
+  if not @is_clear_of_walls(point) { return }
   var corner = Corner {
     point,
     length: @container.length - point.x,
@@ -263,6 +267,12 @@ fn Corners.list(edit self, column_at: Size, z: Position) {
   }
 
   @open.insert(@place_in_sweep(point), corner)
+}
+
+fn Corners.is_clear_of_walls(self, point: Point) -> Bool {
+  @container.length - point.x >= @thinnest
+    and @container.width - point.y >= @thinnest
+    and @container.height - point.z >= @thinnest
 }
 
 // Takes a corner out of the open ones, unless it has been closed already.

@@ -91,8 +91,13 @@ pub fn fill(
   var corners = Corners.new(load.container, sweep, thinnest, narrowest)
   var weak_spots = WeakSpots.new()
   claimants = waiting.filter(id => has_first_claim(id))
+  others = waiting.filter(id => not has_first_claim(id))
+  prove every id: Size {
+    claimants.count(it => it == id) + others.count(it => it == id) == waiting.count(it => it == id)
+  }
+
   refused = offer_in_rounds(edit load, edit corners, edit weak_spots, boxes, claimants)
-  rest = refused.map(leftover => leftover.id) + waiting.filter(id => not has_first_claim(id))
+  rest = refused.map(leftover => leftover.id) + others
   leftovers = offer_in_rounds(edit load, edit corners, edit weak_spots, boxes, rest)
   Filling { load, leftovers }
 }
@@ -241,7 +246,9 @@ fn find_spot(
   is_crowded = load.placements.size >= many_boxes
   var reason = Reason.no_room
   var limits = List<Limit>(), moves = Set<(Position, Position, Orientation)>()
-  for tried in 0..corners.open.size {
+  count = corners.open.size
+  for tried in 0..count {
+    invariant corners.follow(load) and corners.open.size == count and limits.is_empty()
     invariant if load.placements.is_empty() { tried == 0 } else { load.is_to_blame(box, reason) }
 
     corner = corners.open[tried]
@@ -261,6 +268,7 @@ fn find_spot(
     var best: (Orientation, Space)? = none, best_capacity: i128 = 0
     for at, orientation in box.orientations {
       invariant load.placements.is_empty() or load.is_to_blame(box, reason)
+      invariant is_crowded or limits.is_empty()
       invariant if load.placements.is_empty() {
         if best is some(spot) {
           spot.1.x == 0 and spot.1.y == 0 and fits_as(box, spot.0, load.container)
