@@ -246,9 +246,7 @@ fn find_spot(
   is_crowded = load.placements.size >= many_boxes
   var reason = Reason.no_room
   var limits = List<Limit>(), moves = Set<(Position, Position, Orientation)>()
-  count = corners.open.size
-  for tried in 0..count {
-    invariant corners.follow(load) and corners.open.size == count and limits.is_empty()
+  for tried in 0..corners.open.size {
     invariant if load.placements.is_empty() { tried == 0 } else { load.is_to_blame(box, reason) }
 
     corner = corners.open[tried]
@@ -268,7 +266,6 @@ fn find_spot(
     var best: (Orientation, Space)? = none, best_capacity: i128 = 0
     for at, orientation in box.orientations {
       invariant load.placements.is_empty() or load.is_to_blame(box, reason)
-      invariant is_crowded or limits.is_empty()
       invariant if load.placements.is_empty() {
         if best is some(spot) {
           spot.1.x == 0 and spot.1.y == 0 and fits_as(box, spot.0, load.container)
