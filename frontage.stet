@@ -47,5 +47,13 @@ pub fn Frontage.landing(self, space: Space) -> Position {
   height
 }
 
-// Whether no box is in this space or above it.
-pub fn Frontage.has_room(self, space: Space) -> Bool { @landing(space) <= space.z }
+// Whether no box is in this space or above it. It's much quicker than finding the landing, since it
+// stops at the first.
+pub fn Frontage.has_room(self, space: Space) -> Bool {
+  for other in reverse @spaces {
+    if other.x_end() <= space.x { break }
+    if other.shares_column(space) and other.top() > space.z { return false }
+  }
+
+  true
+}
