@@ -165,7 +165,7 @@ The proofs would allow a search that put just one box in each container. So thes
 - **That `weight_on` isn't too high in a load from `pack`,** beyond the bounds above.
 - **Which box a refusal names** when several would fall or be crushed, and that too little support is reported first.
 
-tests/audit.tests also checks the proved rules on generated plans and removals, cell by cell, with none of the package's own geometry. test/growth.sh checks how the time grows, but the times below aren't tested.
+tests/audit.tests also checks the proved rules on generated plans and removals, cell by cell, with none of the package's own geometry. test/growth.sh checks how the time grows. test/hard_cargo.sh and test/drawn_cargo.sh check that flat boxes and weak cartons take no more than a few times as long as parcels. The times below aren't tested in seconds.
 
 ## What's checked as it runs
 A number outside its range, an empty list of orientations, or a step that `weight_on`'s load doesn't have is a panic in the code that supplied it.
@@ -176,8 +176,8 @@ bench/main.stet fills 20-foot containers with random cartons. These are its figu
 | Cargo | Full, with support alone | Full, with limits, stops and this side up | Time |
 |-|-|-|-|
 | 150 boxes of 20 kinds, one container | 83% | 78% | under 1 ms |
-| 10,000 different boxes, as many containers as they need | 78% | 71% | 0.5 to 1 s |
-| 10,000 different small parcels, one container | 76% | 53% | 2 to 7 s |
+| 10,000 different boxes, as many containers as they need | 78% | 71% | 0.5 to 1.3 s |
+| 10,000 different small parcels, one container | 76% | 53% | 2 to 8 s |
 
 The same cargo is loaded here through a door of 2320 × 2100 mm.
 
@@ -187,9 +187,24 @@ The same cargo is loaded here through a door of 2320 × 2100 mm.
 | | 0 | 74% | 66% | about 1 ms |
 | 10,000 different boxes | 1 m | 65% | 55% | 4 s |
 | | 0 | 63% | 52% | 5 s |
-| 10,000 different small parcels | 1 m | 74% | 43% | 3 to 17 s |
-| | 0 | 62% | 30% | 13 to 14 s |
+| 10,000 different small parcels | 1 m | 74% | 43% | 3 to 10 s |
+| | 0 | 62% | 30% | 8 to 12 s |
 
-The time grows with about the square of the number of boxes that are offered to one container, or somewhat faster if most of them are refused. Then twice the boxes can take 5 to 8 times as long. Each container is offered every box that's still waiting, so it also grows with the boxes times the containers.
+bench/hard_cargo.stet has cargo that's harder to search, each in one 20-foot container.
+
+| Cargo | Time |
+|-|-|
+| 10,000 books of different sizes | 1 s |
+| 20,000 of them | 2 s |
+| 10,000 panels of different sizes, 3 mm thick | 5 s |
+| 15,000 equal cartons with a load limit, through a door with a reach | 2 s |
+| 10,000 cartons of one size and different weights, with a load limit | 2 s |
+
+**These are known to be slower.**
+- Thin panels of different sizes, through a door with a reach. The 10,000 above take 16 s with a reach of 600 mm. If their sizes vary by the millimeter, and not by the centimeter, they take a minute and a half, or 16 s with no door.
+- Cartons with a load limit that may go any side up, through a door with a reach. 15,000 equal ones take 10 s, and 10,000 of different weights for five stops take 15 s.
+- Tens of thousands of boxes that overfill one container. 30,000 books take 13 s, and 60,000 equal cartons with a load limit take 26 s.
+
+The time grows with about the square of the number of boxes that are offered to one container, or somewhat faster if most of them are refused. Then twice the boxes can take 5 to 8 times as long. Each container is offered every box that's still waiting, so it also grows with the boxes times the containers. Trying first claims doubles it.
 
 `without` takes 0.2 to 0.7 s on a load of 10,000 boxes, however few come off. That also grows with about the square of the number of boxes.

@@ -1,4 +1,5 @@
 # Reviews
+Bugs 1 to 4 have since been fixed, and point 6 was settled by the rule for first claims in README.md. The others are open.
 
 ## 2027-01-09, at 4d61d6b
 I read the code and its claims, and called the package from a separate program. I tried README.md's two programs, about 33,000 cargoes of equal boxes that are known to fit in plain rows, the gaps that README.md and NOTES.md name, and eleven kinds of cargo of 3,000 boxes, some also with up to 60,000, with and without doors and load limits. I took a box off each of those large loads. I found two bugs in `pack`, and none in `without`. I saw no panic, and found no way for a plan to break a proved rule.
