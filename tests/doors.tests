@@ -1,8 +1,5 @@
 import stacking { Box, Container, Door, Leftover, Plan, Reach, Space, any_side_up, pack }
-
-fn carton(length: Int, width: Int, height: Int, stop: Int = 1) -> Box {
-  Box { length, width, height, weight: 1, stop }
-}
+import ./helpers { carton, cube, spots, twenty_foot }
 
 const locker = Container {
   length: 100,
@@ -57,39 +54,34 @@ fn van(length: Int, width: Int, height: Int, reach: Reach? = none) -> Container 
   Container { length, width, height, door: Door { width, height, reach } }
 }
 
-// The id, x and z of each box in the first load, in the order of loading.
-fn spots(plan: Plan) -> List<(Int, Int, Int)> {
-  plan.loads[0].placements.map(placed => (placed.id, placed.space.x, placed.space.z))
-}
-
 test "the boxes for the last stop are loaded first, at the back" {
   plan = pack([2, 1, 3].map(stop => carton(10, 10, 10, stop)), [van(30, 10, 10)])
-  expect spots(plan) == [(2, 0, 0), (0, 10, 0), (1, 20, 0)]
+  expect spots(plan.loads[0]) == [(2, 0, 0), (0, 10, 0), (1, 20, 0)]
   expect plan.loads[0].unloading_order() == [1, 0, 2]
 }
 
 test "a place behind a taller box is out of reach" {
-  boxes = [carton(10, 10, 10, stop: 3), carton(10, 10, 20, stop: 2), carton(10, 10, 10)]
+  boxes = [carton(10, 10, 10, stop: 3), carton(10, 10, 20, stop: 2), cube]
   expect pack(boxes, [Container { ..van(20, 10, 20), door: none }]).leftovers == []
   plan = pack(boxes, [van(20, 10, 20)])
-  expect spots(plan) == [(0, 0, 0), (1, 10, 0)]
+  expect spots(plan.loads[0]) == [(0, 0, 0), (1, 10, 0)]
   expect plan.leftovers == [Leftover { id: 2, reason: :out_of_reach(1) }]
 }
 
 test "a box only hangs over one that leaves earlier if there's no door" {
   lid = Box { ..carton(20, 10, 10, stop: 2), max_load: 0 }
   boxes = [carton(15, 10, 20, stop: 2), carton(5, 10, 15), lid]
-  open_top = spots(pack(boxes, [Container { ..van(20, 10, 30), door: none }]))
+  open_top = spots(pack(boxes, [Container { ..van(20, 10, 30), door: none }]).loads[0])
   expect open_top.sorted() == [(0, 0, 0), (1, 15, 0), (2, 0, 20)]
   expect pack(boxes, [van(20, 10, 30)]).leftovers.size == 1
 }
 
 test "a reach is zero or more" { expect Reach.of(-1) is none and Reach.of(0) == 0 }
 
-const beam = Box { length: 100, width: 10, height: 10, weight: 1, stop: 2 }
+const beam = carton(100, 10, 10, stop: 2)
 
 fn spot_on_beam(reach: Int?) -> (Int, Int, Int) {
-  spots(pack([beam, carton(10, 10, 10)], [van(100, 10, 20, reach)]))[1]
+  spots(pack([beam, cube], [van(100, 10, 20, reach)]).loads[0])[1]
 }
 
 test spot_on_beam {
@@ -104,12 +96,11 @@ test spot_on_beam {
 test "all the space over a long box is used, as far back as the loader can reach" {
   reach = each(0, 10, 30, 80)
   count = (reach / 10 + 1) * 3 * 2
-  boxes = [Box { ..beam, width: 30 }] + List.filled(count, carton(10, 10, 10))
+  boxes = [Box { ..beam, width: 30 }] + List.filled(count, cube)
   expect pack(boxes, [van(100, 30, 30, reach)]).leftovers == []
 }
 
 test "the reason is from the attempt that got further, at the corner or nearer the door" {
-  cube = carton(10, 10, 10)
   expect pack(
     [Box { ..beam, max_load: 0 }, Box { ..cube, max_load: 0 }],
     [van(100, 10, 20, reach: 0)],
@@ -124,7 +115,7 @@ test "the reason is from the attempt that got further, at the corner or nearer t
 
 test "a 20-foot container takes 225 equal cartons, with no reach at all" {
   door = Door { width: 2340, height: 2280, reach: 0 }
-  container = Container { length: 5898, width: 2352, height: 2393, door }
+  container = Container { ..twenty_foot, door }
   plan = pack(List.filled(225, carton(600, 400, 400)), [container])
   expect plan.leftovers == []
   load = plan.loads[0]

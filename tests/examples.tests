@@ -1,13 +1,10 @@
 import stacking { Box, Container, Leftover, Orientations, Plan, any_side_up, pack }
+import ./helpers { contents }
 
 const cube = Box { length: 2, width: 2, height: 2, weight: 10 }
 
 // There's only room in this for one cube on top of another.
 const shaft = Container { length: 2, width: 2, height: 4 }
-
-fn ids(plan: Plan) -> List<List<Int>> {
-  plan.loads.map(load => load.placements.map(placed => Int(placed.id)))
-}
 
 test "no boxes need no containers, and no containers take no boxes" {
   expect pack([], [shaft]) == Plan { loads: [], leftovers: [] }
@@ -22,8 +19,7 @@ test "equal cubes fill a container exactly, and the next one has no room" {
 
 test "containers are used in order, and one that gets nothing isn't listed" {
   plan = pack([cube, cube, cube], [Container { ..shaft, width: 1 }, shaft, shaft, shaft])
-  expect ids(plan) == [[0, 1], [2]]
-  expect plan.loads.map(load => load.container_id) == [1, 2]
+  expect contents(plan) == [(1, [0, 1]), (2, [2])]
 }
 
 test "a box is only laid down if it allows that" {
@@ -61,13 +57,13 @@ test "a pallet that's rated for 100 takes cargo that weighs 100, and no more" {
 test "the box for the later stop goes underneath, whatever the stops' numbers" {
   first = Box { ..cube, stop: Int.min_value() }
   last = Box { ..cube, stop: Int.max_value() }
-  expect ids(pack([first, last], [shaft])) == [[1, 0]]
+  expect contents(pack([first, last], [shaft])) == [(0, [1, 0])]
 }
 
 test "a load with no door is also unloaded by stop, and then from the last one in" {
   boxes = [Int.max_value(), Int.min_value(), 1, 1].map(stop => Box { ..cube, stop })
   plan = pack(boxes, [Container { ..shaft, length: 4 }])
-  expect ids(plan) == [[0, 2, 3, 1]] and plan.loads[0].unloading_order() == [1, 3, 2, 0]
+  expect contents(plan) == [(0, [0, 2, 3, 1])] and plan.loads[0].unloading_order() == [1, 3, 2, 0]
 }
 
 test "the caller chooses how much support is enough" {
@@ -150,13 +146,13 @@ test "a box that's too large and too heavy is too large" {
 test "a box that's refused doesn't rule out a lighter one of the same size" {
   base = Box { ..cube, max_load: 9, stop: 2 }
   plan = pack([base, cube, cube, Box { ..cube, weight: 9 }], [shaft])
-  expect ids(plan) == [[0, 3]]
+  expect contents(plan) == [(0, [0, 3])]
 }
 
 test "a small, sturdy box goes under a large, fragile one" {
   eggs = Box { length: 2, width: 2, height: 3, weight: 1, max_load: 0 }
   tiles = Box { length: 2, width: 2, height: 1, weight: 50 }
-  expect ids(pack([eggs, tiles], [shaft])) == [[1, 0]]
+  expect contents(pack([eggs, tiles], [shaft])) == [(0, [1, 0])]
 }
 
 test "later stops go at the back, unless mixing them fits more" {
@@ -167,13 +163,13 @@ test "later stops go at the back, unless mixing them fits more" {
 
   pebble = Box { length: 1, width: 1, height: 1, weight: 1, stop: 2 }
   plan = pack([pebble, Box { ..cube, height: 4 }], [shaft])
-  expect ids(plan) == [[1]]
+  expect contents(plan) == [(0, [1])]
 }
 
 test "of two plans that place everything, the one with fewer containers wins" {
   eggs = Box { length: 2, width: 2, height: 3, weight: 1, max_load: 0 }
   tiles = Box { length: 2, width: 2, height: 1, weight: 50 }
-  expect ids(pack([eggs, tiles], [shaft, shaft])) == [[1, 0]]
+  expect contents(pack([eggs, tiles], [shaft, shaft])) == [(0, [1, 0])]
 }
 
 test "turning some boxes fits more than one orientation would" {

@@ -1,6 +1,5 @@
 import stacking { Box, Contact, Container, Door, Load, Percent, Refusal, pack }
-
-const cube = Box { length: 10, width: 10, height: 10, weight: 1 }
+import ./helpers { carton, cube, spots, twenty_foot }
 
 // These containers are one cube wide.
 fn bay(length: Int, height: Int) -> Container { Container { length, width: 10, height } }
@@ -9,11 +8,6 @@ fn load_of(boxes: [Box], container: Container, min_support: Percent = 75) -> Loa
   plan = pack(boxes, [container], min_support)
   expect plan.leftovers == []
   plan.loads[0]
-}
-
-// The id, x and z of each box, in the order of loading.
-fn spots(load: Load) -> List<(Int, Int, Int)> {
-  load.placements.map(placed => (placed.id, placed.space.x, placed.space.z))
 }
 
 fn weights_on(load: Load) -> List<Int> {
@@ -84,8 +78,8 @@ test "the first id that isn't in this load is named" {
 
 test "the first 25 of 225 cartons to be unloaded come off a 20-foot container" {
   door = Door { width: 2340, height: 2280, reach: 0 }
-  container = Container { length: 5898, width: 2352, height: 2393, door }
-  load = load_of(List.filled(225, Box { ..cube, length: 600, width: 400, height: 400 }), container)
+  container = Container { ..twenty_foot, door }
+  load = load_of(List.filled(225, carton(600, 400, 400)), container)
   rest = load.without(load.unloading_order()[..25])
   expect rest.placements == load.placements[..200] and rest.weight == 200
 }

@@ -1,8 +1,7 @@
 // Cargo of equal boxes that's known to fit in plain rows.
 
 import stacking { Box, Container, any_side_up, pack }
-
-const twenty_foot = Container { length: 5898, width: 2352, height: 2393 }
+import ./helpers { twenty_foot }
 
 test "boxes that can bear nothing all stand on end in one crate" {
   box = Box { length: 30, width: 20, height: 10, weight: 1, max_load: 0, orientations: any_side_up }
