@@ -1,5 +1,5 @@
 import stacking { Box, Container, Leftover, Orientations, Plan, any_side_up, pack }
-import ./helpers { contents }
+import ./helpers { contents, spots }
 
 const cube = Box { length: 2, width: 2, height: 2, weight: 10 }
 
@@ -29,9 +29,26 @@ test "a box is only laid down if it allows that" {
   expect plan.loads[0].placements[0].orientation == :on_end
 }
 
+test "an orientation that's listed twice allows no other" {
+  box = Box { ..helpers.carton(20, 10, 10), orientations: [:upright_turned, :upright_turned] }
+  plan = pack([box], [Container { length: 10, width: 20, height: 10 }])
+  expect plan.loads[0].placements.map(it => it.orientation) == [:upright_turned]
+  expect pack([box], [Container { length: 20, width: 10, height: 10 }]).leftovers
+    == [Leftover { id: 0, reason: :too_large }]
+}
+
 test "a container's weight limit is a reason" {
   plan = pack([cube, cube], [Container { ..shaft, max_weight: 19 }])
   expect plan.leftovers == [Leftover { id: 1, reason: :too_heavy }]
+}
+
+test "boxes that weigh nothing make a tower, though neither they nor the container can bear any" {
+  hollow = Box { ..helpers.cube, weight: 0, max_load: 0 }
+  tube = Container { length: 10, width: 10, height: 40, max_weight: 0 }
+  plan = pack([hollow, hollow, hollow, helpers.cube], [tube])
+  expect spots(plan.loads[0]) == [(0, 0, 0), (1, 0, 10), (2, 0, 20)]
+  for step in 0..3 { expect plan.loads[0].weight_on(step) == 0 }
+  expect plan.leftovers == [Leftover { id: 3, reason: :too_heavy }]
 }
 
 test "the box that would be crushed is named" {

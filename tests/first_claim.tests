@@ -1,7 +1,7 @@
 // Boxes that only some of the containers could take.
 
-import stacking { Container, Door, Leftover, pack }
-import ./helpers { carton, contents }
+import stacking { Box, Container, Door, Leftover, pack }
+import ./helpers { carton, contents, cube }
 
 const crate = carton(1200, 1000, 1000)
 const pole = carton(2400, 100, 100)
@@ -46,4 +46,28 @@ test "a box has no claim on a container if a later one could take it, even one t
   beam = carton(2400, 600, 600)
   plan = pack([crate, crate, beam, beam], [long, long, short, short])
   expect contents(plan) == [(0, [0, 1]), (1, [2])] and plan.leftovers.map(it => it.id) == [3]
+}
+
+test "a lamp gets the only container that lets it in" {
+  open_top = Container { length: 10, width: 10, height: 20 }
+  locker = Container { ..open_top, door: Door { width: 10, height: 10 } }
+  plan = pack([cube, cube, carton(5, 5, 15)], [open_top, locker, locker])
+  expect plan.leftovers == [] and contents(plan) == [(0, [2]), (1, [0, 1])]
+}
+
+test "an ingot gets the only container that allows its weight" {
+  ingot = Box { ..carton(5, 5, 5), weight: 50, max_load: 0 }
+  strong = Container { length: 20, width: 10, height: 10, max_weight: 50 }
+  plan = pack([cube, cube, ingot], [strong, Container { ..strong, max_weight: 10 }])
+  expect plan.leftovers == [] and contents(plan) == [(0, [2]), (1, [0, 1])]
+}
+
+test "a board with first claim goes in first, and only takes boxes on top that leave no later" {
+  cubes = List.filled(6, Box { ..cube, stop: 2 })
+  small = Container { length: 20, width: 10, height: 20 }
+  containers = [Container { ..small, length: 30 }, small, small, small]
+  expect contents(pack(cubes + [carton(30, 10, 1)], containers))
+    == [(0, [6]), (1, [0, 1, 2, 3]), (2, [4, 5])]
+  expect contents(pack(cubes + [carton(30, 10, 1, stop: 2)], containers))
+    == [(0, [6, 0, 1, 2]), (1, [3, 4, 5])]
 }

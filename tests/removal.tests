@@ -66,6 +66,17 @@ test "behind a door, the others keep their turns" {
   expect spots(rest) == [(2, 0, 0), (1, 20, 0)] and rest.unloading_order() == [1, 2]
 }
 
+test "a box that was moved toward the door stays there when the one behind it comes off" {
+  van = Container { ..bay(100, 20), door: Door { width: 10, height: 20, reach: 30 } }
+  load = load_of([carton(100, 10, 10, stop: 2), cube, cube], van)
+  expect spots(load) == [(0, 0, 0), (1, 60, 10), (2, 70, 10)]
+
+  rest = load.without([1])
+  expect spots(rest) == [(0, 0, 0), (2, 70, 10)]
+  expect rest.placements[1].rests_on == [Contact { step: 0, area: 100 }]
+  expect rest.weight_on(0) == 1 and rest.unloading_order() == [2, 0]
+}
+
 test "the first id that isn't in this load is named" {
   plan = pack(List.filled(4, cube), [bay(20, 10), bay(10, 10)])
   expect plan.loads[0].without([1, 3, 2]) fails :not_in_load(3)
