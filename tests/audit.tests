@@ -4,11 +4,11 @@
 import random
 import ./reasons { audit_reasons, sides }
 import stacking {
-  Box, Container, Door, Load, Orientation, Percent, Placement, Plan, Reach, Reason, Refusal,
-  any_side_up, pack,
+  Box, Container, Door, Load, Orientation, Percent, Placement, Plan, Reason, Refusal, any_side_up,
+  pack,
 }
 
-fn audit(boxes: [Box], containers: [Container], min_support: Percent) -> ignorable Plan {
+pub fn audit(boxes: [Box], containers: [Container], min_support: Percent) -> ignorable Plan {
   plan = pack(boxes, containers, min_support)
   var ids = plan.leftovers.map(leftover => Int(leftover.id))
   for index, load in plan.loads {
@@ -284,121 +284,6 @@ test "a pallet that's rated for all of its cargo never keeps a box out" (seed: u
   // There's room for a single tower, and the least support will do.
   plan = audit([pallet] + cargo, [Container { length: 20, width: 30, height: 31 }], 1)
   expect plan.leftovers == []
-}
-
-fn some_box_and_bin(edit rng: random.Rng) -> (Box, Container) {
-  var orientations = copy any_side_up[..]
-  rng.shuffle(edit orientations)
-  box = Box {
-    length: 2 + rng.below(6),
-    width: 2 + rng.below(6),
-    height: 2 + rng.below(6),
-    weight: 1,
-    orientations: orientations[..1 + rng.below(6)],
-  }
-
-  bin = Container { length: 5 + rng.below(16), width: 5 + rng.below(16), height: 5 + rng.below(16) }
-
-  (box, bin)
-}
-
-fn count_in_rows(box: Box, bin: Container) -> Int {
-  var count = 0
-  for orientation in box.orientations {
-    (length, width, height) = sides(box, orientation)
-    if bin.door is some(door) and (width > door.width or height > door.height) { continue }
-    layers = min(bin.height / height, 1 + box.max_load / box.weight)
-    count = max(count, (bin.length / length) * (bin.width / width) * layers)
-  }
-
-  count
-}
-
-test "equal boxes are all placed if they'd fit in plain rows, in any one orientation" (seed: u32) {
-  var rng = random.new(seed)
-  for _ in 0..10 {
-    (box, bin) = some_box_and_bin(edit rng)
-    boxes = List.filled(count_in_rows(box, bin), box)
-    expect pack(boxes, [bin], 1 + rng.below(100)).leftovers.size == 0
-  }
-}
-
-test "equal boxes in plain rows are all placed through a door, whatever its reach" (seed: u32) {
-  var rng = random.new(seed)
-  for _ in 0..10 {
-    (sturdy, open_top) = some_box_and_bin(edit rng)
-    box = if rng.below(3) == 0 { Box { ..sturdy, max_load: rng.below(4) } } else { sturdy }
-    reach = if rng.below(4) == 0 { none } else { Reach.of(rng.below(8)) }
-    door = Door { width: 4 + rng.below(5), height: 4 + rng.below(5), reach }
-    bin = Container { ..open_top, door }
-
-    // They needn't all leave at the same stop.
-    stops = 1 + rng.below(3)
-    boxes = List.filled_by(count_in_rows(box, bin), _ => Box { ..box, stop: rng.below(stops) })
-    expect pack(boxes, [bin], 1 + rng.below(100)).leftovers.size == 0
-  }
-}
-
-test "boxes that differ only in their stops all go in a container that holds their rows" (
-  seed: u32,
-) {
-  var rng = random.new(seed)
-  for _ in 0..10 {
-    (sturdy, open_top) = some_box_and_bin(edit rng)
-    weight = 1 + rng.below(10)
-    box = Box { ..sturdy, weight, max_load: rng.below(8 * weight) }
-    door = Door { width: 4 + rng.below(5), height: 4 + rng.below(5), reach: rng.below(8) }
-    bin = if rng.below(3) == 0 { Container { ..open_top, door } } else { open_top }
-
-    // The rows may be full or a few short, and the stops may come in any order.
-    count = max(count_in_rows(box, bin) - rng.below(3), 0)
-    stops = 1 + rng.below(4)
-    var boxes = List.filled_by(count, _ => Box { ..box, stop: rng.below(stops) })
-    if rng.below(2) == 0 { boxes.sort_by(it => it.stop) }
-
-    exact = Container { ..bin, max_weight: count * weight }
-    plan = pack(boxes, [exact, bin], 1 + rng.below(100))
-    expect plan.leftovers == [] and plan.loads.all(load => load.container_id == 0)
-  }
-}
-
-test "nothing is left over if each odd box has its own container, and others are plenty" (
-  seed: u32,
-  min_support: Percent,
-) {
-  var rng = random.new(seed)
-  plain = Container {
-    length: 6,
-    width: 6,
-    height: 6,
-    max_weight: 99,
-    door: Door { width: 4, height: 4 },
-  }
-
-  cube = Box { length: 1, width: 1, height: 1, weight: 1, max_load: 0, stop: rng.below(3) }
-  odd_ones = [
-    (Box { ..cube, length: 7 }, Container { ..plain, length: 8 }),
-    (Box { ..cube, height: 6 }, Container { ..plain, door: none }),
-    (Box { ..cube, weight: 100 }, Container { ..plain, max_weight: 100 }),
-  ]
-
-  var boxes = List.filled_by(rng.below(40), _ => Box {
-    length: 2 + rng.below(3),
-    width: 2 + rng.below(3),
-    height: 2 + rng.below(3),
-    weight: 1 + rng.below(9),
-    max_load: rng.below(300),
-    stop: rng.below(3),
-  })
-
-  var containers = List.filled(boxes.size + 1, plain)
-  for (box, container) in odd_ones {
-    if rng.below(3) == 0 { continue }
-    boxes.insert(rng.below(boxes.size + 1), box)
-    containers.insert(rng.below(min(containers.size, 5)), container)
-  }
-
-  expect audit(boxes, containers, min_support).leftovers == []
 }
 
 // The audit can't visit every cell of a huge plan, so that is compared with a small one.

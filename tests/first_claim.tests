@@ -1,6 +1,8 @@
 // Boxes that only some of the containers could take.
 
-import stacking { Box, Container, Door, Leftover, pack }
+import random
+import stacking { Box, Container, Door, Leftover, Percent, pack }
+import ./audit { audit }
 import ./helpers { carton, contents, cube }
 
 const crate = carton(1200, 1000, 1000)
@@ -70,4 +72,43 @@ test "a board with first claim goes in first, and only takes boxes on top that l
     == [(0, [6]), (1, [0, 1, 2, 3]), (2, [4, 5])]
   expect contents(pack(cubes + [carton(30, 10, 1, stop: 2)], containers))
     == [(0, [6, 0, 1, 2]), (1, [3, 4, 5])]
+}
+
+test "nothing is left over if each odd box has its own container, and others are plenty" (
+  seed: u32,
+  min_support: Percent,
+) {
+  var rng = random.new(seed)
+  plain = Container {
+    length: 6,
+    width: 6,
+    height: 6,
+    max_weight: 99,
+    door: Door { width: 4, height: 4 },
+  }
+
+  speck = Box { length: 1, width: 1, height: 1, weight: 1, max_load: 0, stop: rng.below(3) }
+  odd_ones = [
+    (Box { ..speck, length: 7 }, Container { ..plain, length: 8 }),
+    (Box { ..speck, height: 6 }, Container { ..plain, door: none }),
+    (Box { ..speck, weight: 100 }, Container { ..plain, max_weight: 100 }),
+  ]
+
+  var boxes = List.filled_by(rng.below(40), _ => Box {
+    length: 2 + rng.below(3),
+    width: 2 + rng.below(3),
+    height: 2 + rng.below(3),
+    weight: 1 + rng.below(9),
+    max_load: rng.below(300),
+    stop: rng.below(3),
+  })
+
+  var containers = List.filled(boxes.size + 1, plain)
+  for (box, container) in odd_ones {
+    if rng.below(3) == 0 { continue }
+    boxes.insert(rng.below(boxes.size + 1), box)
+    containers.insert(rng.below(min(containers.size, 5)), container)
+  }
+
+  expect audit(boxes, containers, min_support).leftovers == []
 }

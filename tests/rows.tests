@@ -1,7 +1,9 @@
 // Cargo of equal boxes that's known to fit in plain rows.
 
-import stacking { Box, Container, any_side_up, pack }
+import random
+import stacking { Box, Container, Door, Reach, any_side_up, pack }
 import ./helpers { twenty_foot }
+import ./reasons { sides }
 
 test "boxes that can bear nothing all stand on end in one crate" {
   box = Box { length: 30, width: 20, height: 10, weight: 1, max_load: 0, orientations: any_side_up }
@@ -31,4 +33,64 @@ test "an odd box among the cartons doesn't spoil their rows" {
   mast = Box { length: 9000, width: 100, height: 100, weight: 10 }
   plan = pack([mast] + List.filled(435, Box { ..carton, max_load: 30 }), [twenty_foot])
   expect plan.leftovers.map(leftover => leftover.id) == [0]
+}
+
+fn some_box(edit rng: random.Rng, has_limit: Bool) -> Box {
+  var orientations = copy any_side_up[..]
+  rng.shuffle(edit orientations)
+  box = Box {
+    length: 2 + rng.below(6),
+    width: 2 + rng.below(6),
+    height: 2 + rng.below(6),
+    weight: 1 + rng.below(10),
+    orientations: orientations[..1 + rng.below(6)],
+  }
+
+  if has_limit { Box { ..box, max_load: rng.below(8 * box.weight) } } else { box }
+}
+
+fn some_bin(edit rng: random.Rng, has_door: Bool) -> Container {
+  bin = Container { length: 5 + rng.below(16), width: 5 + rng.below(16), height: 5 + rng.below(16) }
+  if not has_door { return bin }
+  reach = if rng.below(4) == 0 { none } else { Reach.of(rng.below(8)) }
+  Container { ..bin, door: Door { width: 4 + rng.below(5), height: 4 + rng.below(5), reach } }
+}
+
+fn count_in_rows(box: Box, bin: Container) -> Int {
+  var count = 0
+  for orientation in box.orientations {
+    (length, width, height) = sides(box, orientation)
+    if bin.door is some(door) and (width > door.width or height > door.height) { continue }
+    layers = min(bin.height / height, 1 + box.max_load / box.weight)
+    count = max(count, (bin.length / length) * (bin.width / width) * layers)
+  }
+
+  count
+}
+
+test "boxes that differ only in their stops all go in a container that holds their rows" (
+  seed: u32,
+) {
+  var rng = random.new(seed)
+  for has_door in [false, true] {
+    for has_limit in [false, true] {
+      for _ in 0..20 {
+        box = some_box(edit rng, has_limit)
+        bin = some_bin(edit rng, has_door)
+
+        // The rows may be full or a few short, and any stops may come in any order.
+        missing = if rng.below(4) == 0 { 1 + rng.below(2) } else { 0 }
+        count = max(count_in_rows(box, bin) - missing, 0)
+        stops = if rng.below(2) == 0 { 1 } else { 2 + rng.below(3) }
+        var boxes = List.filled_by(count, _ => Box { ..box, stop: rng.below(stops) })
+        if rng.below(2) == 0 { boxes.sort_by(it => it.stop) }
+
+        // It may be the only container, or have no weight to spare and another after it.
+        exact = Container { ..bin, max_weight: count * box.weight }
+        containers: List<Container> = if rng.below(2) == 0 { [bin] } else { [exact, bin] }
+        plan = pack(boxes, containers, 1 + rng.below(100))
+        expect plan.leftovers == [] and plan.loads.all(load => load.container_id == 0)
+      }
+    }
+  }
 }
