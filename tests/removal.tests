@@ -1,5 +1,7 @@
 import stacking { Box, Contact, Container, Door, Load, Percent, Refusal, pack }
+import ./generators { Small, crate, crowd }
 import ./helpers { carton, cube, spots, twenty_foot }
+import ./removal_model { audit_removals }
 
 // These containers are one cube wide.
 fn bay(length: Int, height: Int) -> Container { Container { length, width: 10, height } }
@@ -127,4 +129,38 @@ test "each refusal has its own words" {
   expect "{Refusal.not_in_load(99)}" == "box 99 isn't in this load"
   expect "{Refusal.unsupported(4)}" == "box 4 would have too little of its base supported"
   expect "{Refusal.crushed(3)}" == "box 3 would be crushed"
+}
+
+test "boxes come off a crowded load unless one that stays would fall or be crushed" (
+  seed: u32,
+  has_door: Bool,
+  reach: Small?,
+  min_support: Percent,
+) {
+  door: Door? = if has_door { Door { width: 5, height: 5, reach } } else { none }
+  _ = audit_removals(pack(crowd(seed), [Container { ..crate, door }], min_support).loads[0], seed)
+}
+
+test "requests for crowded loads are often met, and often refused for each reason" {
+  var outcomes = List<Refusal?>()
+  for seed in 0..200 {
+    outcomes += audit_removals(pack(crowd(seed), [crate], 10).loads[0], seed)
+  }
+
+  expect outcomes.count(it => it is none) > 20
+  expect outcomes.count(it => it is some(:unsupported(_))) > 20
+  expect outcomes.count(it => it is some(:crushed(_))) > 20
+}
+
+test "any load can be taken off from the top, whatever its sizes and weights" (
+  boxes: List<Box>,
+  containers: List<Container>,
+  min_support: Percent,
+) {
+  for load in pack(boxes, containers, min_support).loads {
+    for step in 0..load.placements.size {
+      rest = load.without(load.placements[step..].map(placed => placed.id))
+      expect rest.placements == load.placements[..step]
+    }
+  }
 }
