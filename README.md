@@ -159,13 +159,13 @@ The proofs assume that Stet's standard library and its package `big` work as the
 ## What's only tested
 The proofs would allow a search that put just one box in each container. So these are tested:
 - **That a box is only refused when no corner will take it,** which of the last five reasons it gets, and that a box that's named really would be in the way, blocked or crushed. tests/reasons.tests works out the corners of each finished load, and tries every waiting box at all of them, and nearer the door where others stick out.
-- **How full a container gets.** The tests fail if any percentage in the tables below falls by more than about a tenth of a point. bench/cartons.tests has the small loads, and test/large_loads.stet has the large ones, which `stet test --scripts` runs. The large ones with a door are in slow/door_loads.stet, which is run by hand.
+- **How full a container gets.** The tests fail if any percentage in the tables below falls by more than about a tenth of a point. checks/fullness.tests has the small loads, and checks/fullness.stet has the large ones, which `stet test --scripts` runs. The large ones with a door are left to slow/door_loads.sh, which is run by hand.
 - **That a cargo of boxes that are equal but for their stops is all placed if it fits a container in plain rows,** with a door or without, and in whatever order it's listed. The rows have one orientation, which passes any door. They're only as high as the load limit allows, and within the container's weight limit.
 - **That the best strategy's plan is the one returned,** when boxes get first claim, the order in which boxes are offered, and that leftovers are listed in the order of their ids.
 - **That `weight_on` isn't too high in a load from `pack`,** beyond the bounds above.
 - **Which box a refusal names** when several would fall or be crushed, and that too little support is reported first.
 
-tests/audit.tests also checks the proved rules on generated plans and removals, cell by cell, with none of the package's own geometry. test/growth.sh checks how the time grows. test/hard_cargo.sh and test/drawn_cargo.sh check that flat boxes and weak cartons take no more than a few times as long as parcels. The times below aren't tested in seconds.
+tests/audit.tests also checks the proved rules on generated plans and removals, cell by cell, with none of the package's own geometry. test/checks.sh checks how the time grows, and that flat boxes and weak cartons take no more than a few times as long as parcels. The times below aren't tested in seconds.
 
 ## What's checked as it runs
 A number outside its range, an empty list of orientations, or a step that `weight_on`'s load doesn't have is a panic in the code that supplied it.

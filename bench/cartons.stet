@@ -1,15 +1,15 @@
-// Random cartons in 20-foot containers, for the benchmark and for the tests of how full those get.
-// Sizes are in millimeters and weights in grams.
+// Random cartons, for the benchmark and for checks/. Sizes are in millimeters and weights in grams.
 
 import random
 import stacking { Box, Container, Door, any_side_up, pack, this_side_up }
 
-const twenty_foot = Container { length: 5870, width: 2330, height: 2200 }
+// This is a little smaller than hard_cargo.stet's 20-foot container. The floors in checks/ depend
+// on both sizes.
+const carton_hold = Container { length: 5870, width: 2330, height: 2200 }
 
 pub const end_door = Door { width: 2320, height: 2100, reach: 1000 }
 
 pub data Cargo {
-  name: Str,
   count: Int,
   kinds: Int,
   // Each side is from a third of this up to the whole of it.
@@ -20,6 +20,12 @@ pub data Cargo {
   door: Door? = none,
   runs: Int = 1,
 }
+
+// Each box in these three is of a different kind. The cartons and the parcels get one container,
+// and the fleet's boxes get as many as they need.
+pub const cartons = Cargo { count: 150, kinds: 150, longest_side: 1000, runs: 30 }
+pub const parcels = Cargo { count: 10_000, kinds: 10_000, longest_side: 220 }
+pub const fleet = Cargo { ..parcels, longest_side: 1000, containers: 400 }
 
 fn Cargo.boxes(self, seed: Int) -> List<Box> {
   var rng = random.new(seed), kinds = List<Box>()
@@ -58,13 +64,13 @@ pub data Outcome { placed: Int, percent_full: F64 }
 pub fn Cargo.outcome(self) -> Outcome {
   var filled = 0.0, placed = 0
   for seed in 0..@runs {
-    plan = pack(@boxes(seed), List.filled(@containers, Container { ..twenty_foot, door: @door }))
+    plan = pack(@boxes(seed), List.filled(@containers, Container { ..carton_hold, door: @door }))
     for load in plan.loads {
       placed += load.placements.size
       filled += F64(load.volume()) / F64(plan.loads.size)
     }
   }
 
-  room = twenty_foot.length * twenty_foot.width * twenty_foot.height
+  room = carton_hold.length * carton_hold.width * carton_hold.height
   Outcome { placed: placed / @runs, percent_full: 100.0 * filled / F64(room * @runs) }
 }

@@ -1,8 +1,23 @@
-// Packs the kinds of cargo that README.md gives times for, beyond those in main.stet. It fails if
-// one is much slower than parcels, or leaves more boxes over than it used to.
+// Flat boxes and weak cartons, which are the hardest to search, for the benchmark and for checks/.
+// Sizes are in millimeters and weights in grams.
 
 import stacking { Box, Container, Door, any_side_up }
-import ./yardstick { Yardstick, twenty_foot }
+
+pub const twenty_foot = Container { length: 5898, width: 2352, height: 2393 }
+pub const twenty_foot_door = Door { width: 2340, height: 2280, reach: 600 }
+
+pub type HardCargo = books | more_books | panels | cartons_on_end | cartons_of_many_weights
+
+pub fn HardCargo.job(self) -> (List<Box>, Container) {
+  with_door = Container { ..twenty_foot, door: twenty_foot_door }
+  match self {
+    :books => (List.filled_by(10_000, book), twenty_foot)
+    :more_books => (List.filled_by(20_000, book), twenty_foot)
+    :panels => (List.filled_by(10_000, panel), twenty_foot)
+    :cartons_on_end => (List.filled(15_000, carton_on_end), with_door)
+    :cartons_of_many_weights => (List.filled_by(10_000, weighed_carton), twenty_foot)
+  }
+}
 
 fn book(i: Int) -> Box {
   Box { length: 180 + 10 * (i % 13), width: 110 + 10 * (i % 11), height: 5 + i % 36, weight: 500 }
@@ -30,24 +45,4 @@ fn weighed_carton(i: Int) -> Box {
     max_load: 20_000,
     orientations: any_side_up,
   }
-}
-
-const with_door = Container { ..twenty_foot, door: Door { width: 2340, height: 2280, reach: 600 } }
-
-fn main() -> u8 {
-  yardstick = Yardstick.new(10_000)
-  jobs = [
-    // name, boxes, container, most that may be left
-    ("books", List.filled_by(10_000, book), twenty_foot, 0),
-    ("more books", List.filled_by(20_000, book), twenty_foot, 0),
-    ("panels", List.filled_by(10_000, panel), twenty_foot, 355),
-    ("cartons on end", List.filled(15_000, carton_on_end), with_door, 0),
-    ("cartons of many weights", List.filled_by(10_000, weighed_carton), twenty_foot, 4199),
-  ]
-
-  for (name, boxes, container, most_left) in jobs {
-    if yardstick.pack_within(4, name, boxes, container).leftovers.size > most_left { return 1 }
-  }
-
-  0
 }

@@ -1,36 +1,39 @@
 // Prints how full the containers get, and how long that takes, for several kinds of cargo.
 
-import stacking { Door }
-import ./cartons { Cargo, end_door }
+import stacking { Door, pack }
+import ./cartons { Cargo, cartons, end_door, fleet, parcels }
+import ./hard_cargo { HardCargo }
 
-fn measure(cargo: Cargo) {
+fn measure(name: Str, cargo: Cargo) {
   start = Clock.monotonic()
   outcome = cargo.outcome()
   time = (Clock.monotonic() - start) / cargo.runs
   Console.print(
-    "{cargo.name}: placed {outcome.placed} of {cargo.count}, {outcome.percent_full.to_fixed(1)}% full, in {time.ms()} ms"
+    "{name}: placed {outcome.placed} of {cargo.count}, {outcome.percent_full.to_fixed(1)}% full, in {time.ms()} ms"
   )
 }
 
 fn measure_each_kind(has_rules: Bool, door: Door?) {
-  small = Cargo { name: "", count: 150, kinds: 1, longest_side: 1000, has_rules, door, runs: 30 }
-  measure(Cargo { ..small, name: "one kind", count: 400 })
-  measure(Cargo { ..small, name: "five kinds", kinds: 5 })
-  measure(Cargo { ..small, name: "twenty kinds", kinds: 20 })
-  measure(Cargo { ..small, name: "all different", kinds: 150 })
+  small = Cargo { ..cartons, has_rules, door }
+  measure("one kind", Cargo { ..small, count: 400, kinds: 1 })
+  measure("five kinds", Cargo { ..small, kinds: 5 })
+  measure("twenty kinds", Cargo { ..small, kinds: 20 })
+  measure("all different", small)
 
-  large = Cargo { name: "", count: 10_000, kinds: 10_000, longest_side: 220, has_rules, door }
-  measure(Cargo { ..large, name: "parcels, twenty kinds", kinds: 20 })
-  measure(Cargo { ..large, name: "parcels, all different" })
-  measure(Cargo { ..large, name: "fleet, all different", longest_side: 1000, containers: 400 })
-  measure(Cargo {
-    ..large,
-    name: "fleet, fifty kinds",
-    count: 50_000,
-    kinds: 50,
-    longest_side: 600,
-    containers: 400,
-  })
+  measure("parcels, twenty kinds", Cargo { ..parcels, kinds: 20, has_rules, door })
+  measure("parcels, all different", Cargo { ..parcels, has_rules, door })
+
+  large = Cargo { ..fleet, has_rules, door }
+  measure("fleet, all different", large)
+  measure("fleet, fifty kinds", Cargo { ..large, count: 50_000, kinds: 50, longest_side: 600 })
+}
+
+fn measure_hard(cargo: HardCargo) {
+  (boxes, container) = cargo.job()
+  start = Clock.monotonic()
+  placed = boxes.size - pack(boxes, [container]).leftovers.size
+  time = Clock.monotonic() - start
+  Console.print("{cargo}: placed {placed} of {boxes.size}, in {time.ms()} ms")
 }
 
 fn main() {
@@ -47,4 +50,7 @@ fn main() {
       measure_each_kind(has_rules, door)
     }
   }
+
+  Console.print("Hard cargo, in a 20-foot container")
+  for cargo in HardCargo.all { measure_hard(cargo) }
 }

@@ -1,5 +1,7 @@
-// The seeds are fixed, so each least figure is just what the search achieves today, rounded down.
-// Raise it when the search gets better. test/large_loads.stet does the same for larger cargo.
+// The floors for small loads, which are quick enough to be ordinary tests.
+
+import ../bench/cartons { cartons }
+
 const least_percents: List<(Int, Int, Bool, F64)> = [
   // boxes, kinds, has_rules, percent
   (400, 1, false, 86.7),
@@ -14,7 +16,7 @@ const least_percents: List<(Int, Int, Bool, F64)> = [
 
 test "a container of cartons gets as full as it used to" {
   for (count, kinds, has_rules, least) in least_percents {
-    cargo = Cargo { name: "", count, kinds, longest_side: 1000, has_rules, runs: 30 }
+    cargo = Cargo { ..cartons, count, kinds, has_rules }
     expect cargo.outcome().percent_full >= least
   }
 }
@@ -34,7 +36,7 @@ const least_percents_with_door: List<(Int, Bool, Int, F64)> = [
 test "a container with a door gets as full as it used to" {
   for (kinds, has_rules, reach, least) in least_percents_with_door {
     door = Door { ..end_door, reach }
-    cargo = Cargo { name: "", count: 150, kinds, longest_side: 1000, has_rules, door, runs: 30 }
+    cargo = Cargo { ..cartons, kinds, has_rules, door }
     expect cargo.outcome().percent_full >= least
   }
 }

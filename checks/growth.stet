@@ -2,7 +2,8 @@
 // packs some cargo and then four times as much, and compares the times, so it suits any machine.
 
 import random
-import stacking { Box, Container, Door, pack }
+import stacking { Box, Container, Door }
+import ./speed { pack_within, timed_pack }
 
 // A square would be 16 times as slow, and a cube 64.
 const most_times_slower = 32
@@ -47,20 +48,11 @@ fn Shortage.cargo(self, count: Size) -> (List<Box>, Container) {
   }
 }
 
-fn time_to_pack(shortage: Shortage, count: Size) -> Duration {
-  (boxes, container) = shortage.cargo(count)
-  start = Clock.monotonic()
-  plan = pack(boxes, [container])
-  time = Clock.monotonic() - start
-  Console.print("{shortage}: left {plan.leftovers.size} of {boxes.size}, in {time.ms()} ms")
-  time
-}
-
-fn main() -> u8 {
+pub fn check_growth() {
   for shortage in Shortage.all {
-    few = max(time_to_pack(shortage, 1000), least_time)
-    if time_to_pack(shortage, 4000) > few * most_times_slower { return 1 }
+    (few, small) = shortage.cargo(1000)
+    (many, large) = shortage.cargo(4000)
+    (_, time) = timed_pack(shortage.name, few, small)
+    pack_within(max(time, least_time) * most_times_slower, shortage.name, many, large)
   }
-
-  0
 }

@@ -2,7 +2,8 @@
 
 import random
 import stacking { Box, Container, Door, any_side_up }
-import ./yardstick { Yardstick, twenty_foot }
+import ../bench/hard_cargo { twenty_foot, twenty_foot_door }
+import ./speed { pack_within, time_for_parcels }
 
 const count = 5000
 
@@ -34,19 +35,15 @@ fn weak_cartons(edit rng: random.Rng) -> List<Box> {
   List.filled_by(count, _ => Box { ..carton, weight: 100 + rng.below(weights) })
 }
 
-const doors: List<Door?> = [
-  none,
-  Door { width: 2340, height: 2280 },
-  Door { width: 2340, height: 2280, reach: 600 },
-]
+const doors: List<Door?> = [none, Door { ..twenty_foot_door, reach: none }, twenty_foot_door]
 
-fn main() {
-  yardstick = Yardstick.new(count)
+pub fn check_drawn_cargo() {
+  allowed = time_for_parcels(count) * 2
   var rng = random.new(1)
   for draw in 0..9 {
     container = Container { ..twenty_foot, door: doors[draw % 3] }
     min_support = 50 + rng.below(51)
-    yardstick.pack_within(2, "flat boxes {draw}", flat_boxes(edit rng), container, min_support)
-    yardstick.pack_within(2, "weak cartons {draw}", weak_cartons(edit rng), container, min_support)
+    pack_within(allowed, "flat boxes {draw}", flat_boxes(edit rng), container, min_support)
+    pack_within(allowed, "weak cartons {draw}", weak_cartons(edit rng), container, min_support)
   }
 }
