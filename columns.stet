@@ -6,9 +6,6 @@
 
 part of corners
 
-// A box as it's seen from a column. Below this top, it's an Obstacle of this length and width.
-data Neighbor { length: Position, width: Position, top: Position }
-
 type Column {
   x: Position,
   y: Position,
@@ -17,10 +14,10 @@ type Column {
   // Those of them that are among the open corners.
   listed: List<Position> = [],
   // None of these hides another.
-  neighbors: List<Neighbor> = [],
+  obstacles: List<Obstacle> = [],
   // Below this height, there's too little room for a corner.
   lowest: Position = 0,
-  // Whether its levels or neighbors have changed since it was listed.
+  // Whether its levels or obstacles have changed since it was listed.
   is_stale: Bool = true,
   // Whether it has left out a corner that has room for a box.
   hides_some: Bool = false,
@@ -33,23 +30,18 @@ data Displaced { x: Position, y: Position, levels: List<Position> }
 inline fn Column.avoid(edit self, space: Space, thinnest: Length) {
   proved require space.top() <= longest
 
-  top = space.top()
-  if top <= @lowest or space.x_end() <= @x or space.y_end() <= @y { return }
-  length = max(space.x - @x, 0)
-  width = max(space.y - @y, 0)
-  if @neighbors.any(it => it.length <= length and it.width <= width and it.top >= top) { return }
-
-  @neighbors.retain(it => it.length < length or it.width < width or it.top > top)
-  @neighbors.push(Neighbor { length, width, top })
-  if min(length, width) == 0 and max(length, width) < thinnest { @lowest = top }
+  if space.top() <= @lowest { return }
+  it = Obstacle.seen_from(@x, @y, space) else return
+  if not add_obstacle(edit @obstacles, it) { return }
+  if min(it.length, it.width) == 0 and max(it.length, it.width) < thinnest { @lowest = it.top }
   @is_stale = true
 }
 
 // The height at which a box with this base would come to rest, if it were lowered here.
 fn Column.landing(self, length: Length, width: Length) -> Position {
   var height = 0
-  for it in @neighbors {
-    if it.length < length and it.width < width { height = max(height, it.top) }
+  for it in @obstacles {
+    if it.is_met_by(length, width) { height = max(height, it.top) }
   }
 
   height
@@ -64,7 +56,7 @@ fn Column.has_level(self, z: Position) -> Bool { @levels_from(z).first() == z }
 // The levels from this height up that are the lowest with their room.
 fn Column.distinct_levels(self, from: Position) -> List<Position> {
   var found = copy @levels_from(from).first_items(1)
-  for it in @neighbors {
+  for it in @obstacles {
     if it.top > from and @levels_from(it.top).first() is some(z) { found.push_unique(z) }
   }
 

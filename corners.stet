@@ -8,6 +8,7 @@ import ./frontage { Frontage }
 import ./load {
   Contact, Load, are_apart, are_on, base_is_touched_once, contact_area, touching_area, are_in_order,
 }
+import ./obstacles { Obstacle, add_obstacle }
 import ./space { Area, Position, Space }
 
 // Which corners are tried first: those nearest to the back wall, or to the floor. A sweep in rows
@@ -16,9 +17,6 @@ import ./space { Area, Position, Space }
 pub type Sweep = back_first | floor_first | in_rows | in_walls
 
 data Point { x: Position, y: Position, z: Position }
-
-// Something in the way of a box that's both longer and wider than this.
-data Obstacle { length: Int, width: Int }
 
 // A box of this extent is sure to be refused at a corner if it weighs more than the most.
 pub data Limit { extent: Extent, most: Int }
@@ -52,7 +50,7 @@ pub fn Corner.has_room(self, extent: Extent) -> Bool {
   extent.length <= @length
     and extent.width <= @width
     and extent.height <= @height
-    and not @obstacles.any(it => extent.length > it.length and extent.width > it.width)
+    and not @obstacles.any(it => it.is_met_by(extent.length, extent.width))
 }
 
 pub fn Corner.narrowest_way(self) -> Int { min(@length, min(@width, @height)) }
@@ -61,21 +59,20 @@ pub fn Corner.rules_out(self, extent: Extent, weight: Weight) -> Bool {
   @limits.any(it => it.extent == extent and weight > it.most)
 }
 
-// Takes away the room that a box fills, along with all the room under it.
-fn Corner.avoid(edit self, space: Space) {
-  if space.top() <= @point.z or space.x_end() <= @point.x or space.y_end() <= @point.y { return }
-  @keep_out(max(space.x - @point.x, 0), max(space.y - @point.y, 0))
-}
+// Takes away the room that an obstacle fills, along with all the room under it.
+fn Corner.avoid(edit self, seen: Obstacle) {
+  if seen.top <= @point.z or seen.length >= @length or seen.width >= @width { return }
 
-// Takes away the room that's beyond both this length and this width.
-fn Corner.keep_out(edit self, length: Position, width: Position) {
-  if length >= @length or width >= @width { return }
-  if @obstacles.any(it => it.length <= length and it.width <= width) { return }
+  // A corner has only one height, so how far above it an obstacle ends makes no difference.
+  obstacle = Obstacle { ..seen, top: longest }
+  if obstacle.length > 0 and obstacle.width > 0 {
+    add_obstacle(edit @obstacles, obstacle)
+    return
+  }
 
-  @obstacles.retain(it => it.length < length or it.width < width)
-  if width == 0 { @length = length }
-  if length == 0 { @width = width }
-  if length > 0 and width > 0 { @obstacles.push(Obstacle { length, width }) }
+  @obstacles.retain(it => not obstacle.hides(it))
+  if obstacle.width == 0 { @length = obstacle.length }
+  if obstacle.length == 0 { @width = obstacle.width }
 }
 
 // The space that its free distances span, obstacles included.
@@ -220,7 +217,7 @@ pub fn Corners.fill(edit self, space: Space) {
   }
 
   for edit corner in @open {
-    corner.avoid(space)
+    if Obstacle.seen_from(corner.point.x, corner.point.y, space) is some(it) { corner.avoid(it) }
     if corner.point.z == space.top() {
       span = corner.span()
       corner.footing = min(corner.footing + span.area_on(space), span.base_area())
@@ -255,10 +252,7 @@ fn Corners.list(edit self, column_at: Size, z: Position) {
     height: @container.height - point.z,
   }
 
-  for it in column.neighbors {
-    if it.top > z { corner.keep_out(it.length, it.width) }
-  }
-
+  for it in column.obstacles { corner.avoid(it) }
   if corner.narrowest_way() < @thinnest { return }
   span = corner.span()
   corner.footing = if point.z == 0 { span.base_area() } else { contact_area(@contacts(span)) }
