@@ -1,8 +1,10 @@
-// Every corner, kept with those that are straight above and below it. Flat boxes leave a corner at
-// nearly every height beside their stacks, which is far too many to try or to update one by one.
+// The open and dormant corners, each kept with those that are straight above and below it. Flat
+// boxes leave a corner at nearly every height beside their stacks, which is far too many to try or
+// to update one by one.
 //
-// Of the corners in a column that have the same room around them, only the lowest can have anything
-// under it, and it has the most room above. So the others aren't listed among the open corners.
+// So a corner is dormant if no box's base has room there. And of the corners in a column that have
+// the same room around them, only the lowest can have anything under it, and it has the most room
+// above. So the others are dormant too, unless a box would be moved toward the door from one.
 
 part of corners
 
@@ -11,19 +13,19 @@ type Column {
   y: Position,
   // The heights of its corners, from the lowest.
   levels: List<Position> = [],
-  // Those of them that are among the open corners.
-  listed: List<Position> = [],
+  // The heights of those that are open.
+  open_levels: List<Position> = [],
   // None of these hides another.
   obstacles: List<Obstacle> = [],
-  // Below this height, there's too little room for a corner.
+  // Below this height, its corners are closed.
   lowest: Position = 0,
-  // Whether its levels or obstacles have changed since it was listed.
+  // Whether its levels or obstacles have changed since its open levels were chosen.
   is_stale: Bool = true,
-  // Whether it has left out a corner that has room for a box.
-  hides_some: Bool = false,
+  // Whether any of its dormant corners has room for a box.
+  has_roomy_dormant: Bool = false,
 }
 
-// Corners that a box has moved out of its way.
+// Corners in one column, which a new box moves out to its two far sides.
 data Displaced { x: Position, y: Position, levels: List<Position> }
 
 // Takes note of a box. This leaves the levels alone, so some may now be below the lowest.
@@ -53,66 +55,78 @@ fn Column.levels_from(self, z: Position) -> [Position] {
 
 fn Column.has_level(self, z: Position) -> Bool { @levels_from(z).first() == z }
 
-// The levels from this height up that are the lowest with their room.
-fn Column.distinct_levels(self, from: Position) -> List<Position> {
-  var found = copy @levels_from(from).first_items(1)
+// The levels that have room for a square base with this side.
+fn Column.roomy_levels(self, side: Length, container: Container) -> [Position] {
+  is_near_a_wall = container.length - @x < side or container.width - @y < side
+  if is_near_a_wall { [] } else { @levels_from(@landing(side, side)) }
+}
+
+// The levels from this one up that are the lowest with their room.
+fn Column.distinct_levels(self, first: Position) -> List<Position> {
+  var found: List<Position> = [first]
   for it in @obstacles {
-    if it.top > from and @levels_from(it.top).first() is some(z) { found.push_unique(z) }
+    if it.top > first and @levels_from(it.top).first() is some(z) { found.push_unique(z) }
   }
 
   found
 }
 
-// Closes the corners that a new box leaves too little room, and returns those that it displaces.
-fn displace(edit columns: List<Column>, space: Space, thinnest: Length) -> List<Displaced> {
+// Where the column at this x and y is, or else where it would go.
+fn place_among(columns: [Column], x: Position, y: Position) -> Size {
+  columns.partition_point(column => (column.x, column.y) < (x, y))
+}
+
+fn Column.is_at(self, x: Position, y: Position) -> Bool { @x == x and @y == y }
+
+// Closes the corners that a new box leaves too little room, and returns those that it covers.
+fn close_levels(edit columns: List<Column>, space: Space, thinnest: Length) -> List<Displaced> {
   proved require space.top() <= longest
 
-  // A box that isn't at a corner was moved toward the door. It stands in for one at the corners in
-  // line behind it, or nothing would be tried beside it or in front of it.
-  var displaced = List<Displaced>()
-  at = place_among(columns, space.x, space.y)
-  if not (columns.get(at) is some(it)
-      and it.x == space.x
-      and it.y == space.y
-      and it.has_level(space.z)) {
-    for column in columns[..at] {
-      if column.y == space.y and column.has_level(space.z) {
-        displaced.push(Displaced { x: column.x, y: column.y, levels: [space.z] })
-      }
-    }
-  }
-
+  var covered = List<Displaced>()
   for edit column in columns {
     if column.x >= space.x_end() { break }
     column.avoid(space, thinnest)
     if not column.is_stale { continue }
     closed = column.levels.partition_point(level => level < column.lowest)
     if closed > 0 and space.x <= column.x and space.y <= column.y {
-      displaced.push(Displaced { x: column.x, y: column.y, levels: column.levels[..closed] })
+      covered.push(Displaced { x: column.x, y: column.y, levels: column.levels[..closed] })
     }
 
     column.levels.remove_range(0, closed)
   }
 
-  displaced
+  covered
 }
 
-// Columns are in order of x, and then y.
-fn place_among(columns: [Column], x: Position, y: Position) -> Size {
-  columns.partition_point(column => (column.x, column.y) < (x, y))
+// A box that isn't at a corner was moved toward the door, and may cover none. The corners in line
+// behind it stand in for one, or nothing would be tried beside it or in front of it.
+fn stand_ins(columns: [Column], space: Space) -> List<Displaced> {
+  at = place_among(columns, space.x, space.y)
+  if columns.get(at) is some(it) and it.is_at(space.x, space.y) and it.has_level(space.z) {
+    return []
+  }
+
+  var behind = List<Displaced>()
+  for column in columns[..at] {
+    if column.y == space.y and column.has_level(space.z) {
+      behind.push(Displaced { x: column.x, y: column.y, levels: [space.z] })
+    }
+  }
+
+  behind
 }
 
 // Makes corners at these rising heights, unless they're there already or no box has room at them.
-// They need no footing yet, since a later box may give them some.
-fn Corners.offer(edit self, x: Position, y: Position, levels: [Position]) {
+// They need no footing yet, since a later box may give them some. They start out dormant.
+fn Corners.make_corners(edit self, x: Position, y: Position, levels: [Position]) {
   highest = levels.last() else return
   if not @is_clear_of_walls(Point { x, y, z: levels[0] }) { return }
 
   at = place_among(@columns, x, y)
-  if not (@columns.get(at) is some(it) and it.x == x and it.y == y) {
+  if not (@columns.get(at) is some(it) and it.is_at(x, y)) {
     // The latest boxes are the likeliest to be in the way.
     var new = Column { x, y }
-    for space in reverse @filled {
+    for space in reverse @spaces {
       new.avoid(space, @thinnest)
       if new.lowest > highest { return }
     }
@@ -132,54 +146,44 @@ fn Corners.offer(edit self, x: Position, y: Position, levels: [Position]) {
 // to work out which of them a box needs.
 const few_levels = 8
 
-// Brings the open corners up to date with the columns.
-fn Corners.relist(edit self) {
-  var dropped = List<Point>(), added = List<(Size, Position)>()
+// In each column that has changed, opens the corners that are worth trying, and no others.
+fn Corners.choose_open_corners(edit self) {
+  var to_remove = List<Point>(), to_open = List<(Size, Position)>()
   for at, edit column in @columns {
     if not column.is_stale { continue }
-    from = if min(@container.length - column.x, @container.width - column.y) < @narrowest {
-      @container.height
-    } else {
-      column.landing(@narrowest, @narrowest)
+    roomy = column.roomy_levels(@narrowest, @container)
+    opens_all = roomy.is_empty() or (@frontage is not none and roomy.size <= few_levels)
+    chosen = if opens_all { copy roomy } else { column.distinct_levels(roomy[0]) }
+    for z in column.open_levels {
+      if not chosen.has(z) { to_remove.push(Point { x: column.x, y: column.y, z }) }
     }
 
-    roomy = column.levels_from(from)
-    listed = if @frontage is not none and roomy.size <= few_levels {
-      copy roomy
-    } else {
-      column.distinct_levels(from)
+    for z in chosen {
+      if not column.open_levels.has(z) { to_open.push((at, z)) }
     }
 
-    for z in column.listed {
-      if not listed.has(z) { dropped.push(Point { x: column.x, y: column.y, z }) }
-    }
-
-    for z in listed {
-      if not column.listed.has(z) { added.push((at, z)) }
-    }
-
-    column.hides_some = listed.size < roomy.size
-    column.listed = listed
+    column.has_roomy_dormant = chosen.size < roomy.size
+    column.open_levels = chosen
     column.is_stale = false
   }
 
-  for point in dropped { @drop(point) }
-  for (at, z) in added { @list(at, z) }
+  for point in to_remove { @remove_open(point) }
+  for (at, z) in to_open { @open_at(at, z) }
   @columns.retain(column => not column.levels.is_empty())
 }
 
 // A box that's moved toward the door keeps its corner's height, so it may find support from a
-// corner that has none. This lists each such corner for the box.
-pub fn Corners.list_for_moving(edit self, box: Box) {
-  claim if @filled.is_empty() { @open == old @open }
+// corner that has none. This opens each such corner for the box.
+pub fn Corners.open_for_moving(edit self, box: Box) {
+  claim if @spaces.is_empty() { @open == old @open }
 
-  if @filled.is_empty() { return }
+  if @spaces.is_empty() { return }
   frontage = @frontage else return
 
   // Where a box is moved to is the same for each column with the same y.
   var moves = Map<(Position, Orientation), Space?>(), needed = List<(Size, Position)>()
   for at, column in @columns {
-    if not column.hides_some { continue }
+    if not column.has_roomy_dormant { continue }
     highest = column.levels.last() else continue
     for orientation in box.orientations {
       extent = box.extent(orientation)
@@ -195,14 +199,14 @@ pub fn Corners.list_for_moving(edit self, box: Box) {
       if moved.x > from.x
           and moved.z >= from.z
           and column.has_level(moved.z)
-          and not column.listed.has(moved.z) {
+          and not column.open_levels.has(moved.z) {
         needed.push_unique((at, moved.z))
       }
     }
   }
 
   for (at, z) in needed {
-    @columns[at].listed.push(z)
-    @list(at, z)
+    @columns[at].open_levels.push(z)
+    @open_at(at, z)
   }
 }

@@ -1,5 +1,13 @@
 // The corners where the next box could go, which are made by the walls and by earlier boxes. This
 // only proposes positions, and Load.add decides.
+//
+// A corner is in one of three states.
+// - It's *open* if the search tries it. It's then a Corner in Corners.open, which knows its room
+//   and its support, as well as a level in a Column.
+// - It's *dormant* if trying it would gain nothing, as columns.stet explains. It's then only a
+//   level in its Column. It goes between open and dormant as boxes are loaded around it.
+// - It's *closed* for good once a box covers it, or leaves it too little room for the thinnest box.
+//   It's then forgotten.
 
 part columns
 
@@ -99,21 +107,22 @@ pub type Corners {
   pub readonly thinnest: Length,
   // No box has a base with a shorter side than this.
   narrowest: Length,
-  // The corners that are worth trying, in the order of the sweep.
+  // These are in the order of the sweep.
   pub readonly open: List<Corner> = [],
+  // These are in order of x, and then y.
   columns: List<Column> = [],
-  // These are in the order of loading.
-  filled: List<Space> = [],
+  // The spaces that the boxes fill, in the order of loading.
+  spaces: List<Space> = [],
   steps_by_top: Map<Int, List<Size>> = Map(),
   // There's one if the container has a door with a reach.
   pub readonly frontage: Frontage?,
 }
   claim every corner in @open { corner.narrowest_way() > 0 }
-  claim are_apart(@filled)
-  claim every space in @filled { space.x_end() <= longest and space.top() <= longest }
+  claim are_apart(@spaces)
+  claim every space in @spaces { space.x_end() <= longest and space.top() <= longest }
   claim every _, level in @steps_by_top {
     every i, step in level {
-      step < @filled.size and every j in 0..i { level[j] < step }
+      step < @spaces.size and every j in 0..i { level[j] < step }
     }
   }
 
@@ -131,8 +140,8 @@ spec fn Corners.are_fresh(self) -> Bool {
 // These corners have been told of each box in the load, and of no others.
 pub spec fn Corners.follow(self, load: Load) -> Bool {
   @container == load.container
-    and @filled == load.placements.map(placed => placed.space)
-    and (not @filled.is_empty() or @are_fresh())
+    and @spaces == load.placements.map(placed => placed.space)
+    and (not @spaces.is_empty() or @are_fresh())
 }
 
 pub fn Corners.new(
@@ -142,12 +151,12 @@ pub fn Corners.new(
   narrowest: Length,
 ) -> Corners {
   claim result.container == container and result.thinnest == thinnest
-  claim result.filled.is_empty() and result.are_fresh()
+  claim result.spaces.is_empty() and result.are_fresh()
 
   frontage = container.door?.reach.map(reach => Frontage.new(reach))
   var corners = Corners { container, sweep, thinnest, narrowest, frontage }
-  corners.columns.push(Column { x: 0, y: 0, levels: [0], listed: [0] })
-  corners.list(0, 0)
+  corners.columns.push(Column { x: 0, y: 0, levels: [0], open_levels: [0] })
+  corners.open_at(0, 0)
   corners
 }
 
@@ -171,20 +180,20 @@ pub fn Corners.is_shut_in(self, corner: Corner) -> Bool {
 // Finds what a box would rest on, by looking only at the boxes whose tops are at its level. It's
 // inline because the search spends most of its time here.
 pub inline fn Corners.contacts(self, space: Space) -> List<Contact> {
-  claim are_on(result, @filled.size)
+  claim are_on(result, @spaces.size)
 
   var found = List<Contact>()
   level = @steps_by_top.get(space.z) else return found
-  proof base_is_touched_once(space, level.map(step => @filled[step]))
+  proof base_is_touched_once(space, level.map(step => @spaces[step]))
   for at, step in level {
     invariant found.sum(contact => contact.area)
-      == level[..at].sum(done => touching_area(space, @filled[done]))
+      == level[..at].sum(done => touching_area(space, @spaces[done]))
     invariant are_in_order(found)
     invariant every contact in found {
-      contact.step < @filled.size and contact.area > 0 and at > 0 and contact.step <= level[at - 1]
+      contact.step < @spaces.size and contact.area > 0 and at > 0 and contact.step <= level[at - 1]
     }
 
-    area = space.area_on(@filled[step])
+    area = space.area_on(@spaces[step])
     if area > 0 { found.push(Contact { step, area }) }
   }
 
@@ -204,14 +213,30 @@ pub fn Corners.remember(edit self, at: Size, limit: Limit) {
 
 // Records a box that has been loaded. It makes a corner on its top, and each corner that it covers
 // moves out to its two far sides.
-pub fn Corners.fill(edit self, space: Space) {
-  proved require space.is_inside(@container) and are_apart(@filled + [space])
-  claim @container == old @container and @filled == old @filled + [space]
+pub fn Corners.record(edit self, space: Space) {
+  proved require space.is_inside(@container) and are_apart(@spaces + [space])
+  claim @container == old @container and @spaces == old @spaces + [space]
   claim @thinnest == old @thinnest
 
-  @steps_by_top.get_or_insert(space.top(), []).push(@filled.size)
-  @filled.push(space)
-  if edit @frontage is some(frontage) { frontage.fill(space) }
+  @steps_by_top.get_or_insert(space.top(), []).push(@spaces.size)
+  @spaces.push(space)
+  if edit @frontage is some(frontage) { frontage.record(space) }
+  @update_open_corners(space)
+
+  displaced = stand_ins(@columns, space) + close_levels(edit @columns, space, @thinnest)
+  @make_corners(space.x, space.y, [space.top()])
+  for it in displaced {
+    @make_corners(space.x_end(), it.y, it.levels)
+    @make_corners(it.x, space.y_end(), it.levels)
+  }
+
+  @choose_open_corners()
+}
+
+// Tells the open corners of a new box, and forgets those that it closes.
+fn Corners.update_open_corners(edit self, space: Space) {
+  proved require space.is_inside(@container)
+
   if @container.door is not none {
     for edit corner in @open { corner.look_past(space, @thinnest) }
   }
@@ -228,18 +253,10 @@ pub fn Corners.fill(edit self, space: Space) {
   }
 
   @open.retain(corner => corner.narrowest_way() >= @thinnest)
-  displaced = displace(edit @columns, space, @thinnest)
-  @offer(space.x, space.y, [space.top()])
-  for it in displaced {
-    @offer(space.x_end(), it.y, it.levels)
-    @offer(it.x, space.y_end(), it.levels)
-  }
-
-  @relist()
 }
 
-// Adds the corner at this height in a column to the open ones.
-fn Corners.list(edit self, column_at: Size, z: Position) {
+// Opens the corner at this height in a column.
+fn Corners.open_at(edit self, column_at: Size, z: Position) {
   proved require column_at < @columns.size
 
   column = @columns[column_at]
@@ -257,7 +274,7 @@ fn Corners.list(edit self, column_at: Size, z: Position) {
   span = corner.span()
   corner.footing = if point.z == 0 { span.base_area() } else { contact_area(@contacts(span)) }
   if @container.door is not none {
-    for space in @filled { corner.look_past(space, @thinnest) }
+    for space in @spaces { corner.look_past(space, @thinnest) }
   }
 
   @open.insert(@place_in_sweep(point), corner)
@@ -269,8 +286,8 @@ fn Corners.is_clear_of_walls(self, point: Point) -> Bool {
     and @container.height - point.z >= @thinnest
 }
 
-// Takes a corner out of the open ones, unless it has been closed already.
-fn Corners.drop(edit self, point: Point) {
+// Takes a corner out of the open ones. One that has been closed is already gone from them.
+fn Corners.remove_open(edit self, point: Point) {
   at = @place_in_sweep(point)
   if @open.get(at)?.point == point { _ = @open.remove(at) }
 }

@@ -191,7 +191,7 @@ fn place(edit load: Load, edit corners: Corners, edit weak_spots: WeakSpots, id:
 
   (orientation, space) = find_spot_in_wall(load, edit corners, edit weak_spots, box)
     else find_spot(load, edit corners, edit weak_spots, box)
-  corners.fill(load.add(id, box, orientation, space.x, space.y))
+  corners.record(load.add(id, box, orientation, space.x, space.y))
 }
 
 // A sweep in walls only turns a box another way if no corner takes it as the rows lie. One that was
@@ -239,7 +239,7 @@ fn find_spot(
   if not box.gets_inside(load.container) { fail :wont_pass_door }
   if not load.can_take_weight(box) { fail :too_heavy }
 
-  corners.list_for_moving(box)
+  corners.open_for_moving(box)
   thinnest = box.thinnest_side()
   has_door = load.container.door is not none
   may_move = corners.frontage is not none

@@ -14,9 +14,9 @@ test "a box is moved toward the door from a corner that's one of many in the air
   van = Container { length: 9, width: 8, height: 12, door: Door { width: 8, height: 8, reach: 0 } }
   var load = Load.empty(0, van, 75), corners = Corners.new(van, :back_first, 1, 4)
   sheet = Box { length: 4, width: 4, height: 1, weight: 1 }
-  for id in 0..12 { corners.fill(load.add(id, sheet, :upright, 0, 0)) }
-  corners.fill(load.add(12, Box { ..sheet, length: 1, height: 9 }, :upright, 4, 4))
-  corners.fill(load.add(13, Box { ..sheet, width: 6, height: 5 }, :upright, 5, 2))
+  for id in 0..12 { corners.record(load.add(id, sheet, :upright, 0, 0)) }
+  corners.record(load.add(12, Box { ..sheet, length: 1, height: 9 }, :upright, 4, 4))
+  corners.record(load.add(13, Box { ..sheet, width: 6, height: 5 }, :upright, 5, 2))
 
   // The corner at (0, 4, 5) is behind box 12, and comes before the one on top of box 13.
   var weak_spots = WeakSpots.new()

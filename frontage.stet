@@ -16,7 +16,7 @@ pub type Frontage {
 
 pub fn Frontage.new(reach: Reach) -> Frontage { Frontage { reach } }
 
-pub fn Frontage.fill(edit self, space: Space) {
+pub fn Frontage.record(edit self, space: Space) {
   proved require space.x_end() <= longest and space.top() <= longest
 
   @spaces.retain(other => not space.hides(other))

@@ -2,7 +2,7 @@ fn block(x: Int, y: Int, length: Int) -> Space { Space { x, y, z: 0, length, wid
 
 fn frontage_of(reach: Reach) -> Frontage {
   var frontage = Frontage.new(reach)
-  for space in [block(0, 0, 10), block(0, 2, 20), block(0, 4, 4)] { frontage.fill(space) }
+  for space in [block(0, 0, 10), block(0, 2, 20), block(0, 4, 4)] { frontage.record(space) }
   frontage
 }
 
@@ -27,7 +27,7 @@ test "a box has room on top of the others or in front of them" {
 
 test "a box that's wholly under another is forgotten, and one that shows isn't" {
   var frontage = frontage_of(0)
-  frontage.fill(Space { ..block(0, 0, 10), z: 2, width: 4 })
+  frontage.record(Space { ..block(0, 0, 10), z: 2, width: 4 })
   expect frontage.spaces.map(space => (space.y, space.z)) == [(4, 0), (0, 2), (2, 0)]
   expect frontage.landing(block(9, 2, 3)) == 4 and frontage.landing(block(10, 2, 3)) == 2
 }
