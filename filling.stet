@@ -68,6 +68,13 @@ pub fn Strategy.rank(self, box: Box) -> (i128, Int, i128) {
   (-stop, -strength, -box.volume())
 }
 
+// A load that's being filled, and what the search knows about it.
+type Search { load: Load, corners: Corners, weak_spots: WeakSpots = WeakSpots.new() }
+  claim @corners.follow(@load)
+  claim every method {
+    @load.has_terms_of((old self).load) and @corners.thinnest == (old self).corners.thinnest
+  }
+
 // Puts as many of the waiting boxes as it can into an empty load, offering them in order. Those
 // with first claim take all the room that they can before the others are offered.
 pub fn fill(
@@ -88,83 +95,67 @@ pub fn fill(
   if waiting.is_empty() { return Filling { load, leftovers: [] } }
   thinnest = waiting.map(id => boxes[id].thinnest_side()).min() else never
   narrowest = waiting.map(id => boxes[id].narrowest_base()).min() else never
-  var corners = Corners.new(load.container, sweep, thinnest, narrowest)
-  var weak_spots = WeakSpots.new()
+  corners = Corners.new(load.container, sweep, thinnest, narrowest)
+  var search = Search { load, corners }
   claimants = waiting.filter(id => has_first_claim(id))
   others = waiting.filter(id => not has_first_claim(id))
   prove every id: Size {
     claimants.count(it => it == id) + others.count(it => it == id) == waiting.count(it => it == id)
   }
 
-  refused = offer_in_rounds(edit load, edit corners, edit weak_spots, boxes, claimants)
+  refused = search.offer_in_rounds(boxes, claimants)
   rest = refused.map(leftover => leftover.id) + others
-  leftovers = offer_in_rounds(edit load, edit corners, edit weak_spots, boxes, rest)
-  Filling { load, leftovers }
+  leftovers = search.offer_in_rounds(boxes, rest)
+  Filling { load: search.load, leftovers }
 }
 
 // A box that was refused may find support on one that came after it. So this goes round until
 // nothing more fits, which also makes each reason true of the load as it ends up.
-fn offer_in_rounds(
-  edit load: Load,
-  edit corners: Corners,
-  edit weak_spots: WeakSpots,
-  boxes: [Box],
-  waiting: [Size],
-) -> List<Leftover> {
-  proved require load.draws_from(boxes) and corners.follow(load)
-  proved require every id in waiting { is_offerable(id, boxes, corners) }
-  claim corners.follow(load) and corners.thinnest == old corners.thinnest
-  claim every leftover in result { is_offerable(leftover.id, boxes, corners) }
-  claim load.has_terms_of(old load)
-    and load.draws_from(boxes)
-    and are_explained(result, boxes, load)
+fn Search.offer_in_rounds(edit self, boxes: [Box], waiting: [Size]) -> List<Leftover> {
+  proved require @load.draws_from(boxes)
+  proved require every id in waiting { is_offerable(id, boxes, @corners) }
+  claim every leftover in result { is_offerable(leftover.id, boxes, @corners) }
+  claim @load.draws_from(boxes) and are_explained(result, boxes, @load)
   claim every id: Size {
-    load.times_placed(id) + times_left(result, id)
-      == (old load).times_placed(id) + waiting.count(it => it == id)
+    @load.times_placed(id) + times_left(result, id)
+      == (old @load).times_placed(id) + waiting.count(it => it == id)
   }
 
   var queue = copy waiting
   loop {
     invariant every id: Size {
-      load.times_placed(id) + queue.count(it => it == id)
-        == (old load).times_placed(id) + waiting.count(it => it == id)
+      @load.times_placed(id) + queue.count(it => it == id)
+        == (old @load).times_placed(id) + waiting.count(it => it == id)
     }
 
     decreases queue.size
 
-    leftovers = offer_each(edit load, edit corners, edit weak_spots, boxes, queue)
+    leftovers = @offer_each(boxes, queue)
     if leftovers.size >= queue.size { return leftovers }
     queue = leftovers.map(leftover => leftover.id)
   }
 }
 
-fn offer_each(
-  edit load: Load,
-  edit corners: Corners,
-  edit weak_spots: WeakSpots,
-  boxes: [Box],
-  queue: [Size],
-) -> List<Leftover> {
-  proved require load.draws_from(boxes) and corners.follow(load)
-  proved require every id in queue { is_offerable(id, boxes, corners) }
-  claim corners.follow(load) and corners.thinnest == old corners.thinnest
-  claim every leftover in result { is_offerable(leftover.id, boxes, corners) }
+fn Search.offer_each(edit self, boxes: [Box], queue: [Size]) -> List<Leftover> {
+  proved require @load.draws_from(boxes)
+  proved require every id in queue { is_offerable(id, boxes, @corners) }
+  claim every leftover in result { is_offerable(leftover.id, boxes, @corners) }
 
   // If nothing was placed, each reason is about the load as it is now.
-  claim if result.size == queue.size { are_explained(result, boxes, load) }
-  claim load.has_terms_of(old load) and load.draws_from(boxes) and result.size <= queue.size
+  claim if result.size == queue.size { are_explained(result, boxes, @load) }
+  claim @load.draws_from(boxes) and result.size <= queue.size
   claim every id: Size {
-    load.times_placed(id) + times_left(result, id)
-      == (old load).times_placed(id) + queue.count(it => it == id)
+    @load.times_placed(id) + times_left(result, id)
+      == (old @load).times_placed(id) + queue.count(it => it == id)
   }
 
   var leftovers = List<Leftover>()
   for index, id in queue {
-    invariant load.has_terms_of(old load) and load.draws_from(boxes) and corners.follow(load)
-    invariant if leftovers.size == index { are_explained(leftovers, boxes, load) }
+    invariant @load.has_terms_of(old @load) and @load.draws_from(boxes)
+    invariant if leftovers.size == index { are_explained(leftovers, boxes, @load) }
     invariant every other: Size {
-      load.times_placed(other) + times_left(leftovers, other)
-        == (old load).times_placed(other) + queue[..index].count(it => it == other)
+      @load.times_placed(other) + times_left(leftovers, other)
+        == (old @load).times_placed(other) + queue[..index].count(it => it == other)
     }
 
     // Nothing has changed since an identical box was refused, so this one would be too.
@@ -175,81 +166,64 @@ fn offer_each(
       continue
     }
 
-    _ = place(edit load, edit corners, edit weak_spots, id, boxes[id]) catch reason {
-      leftovers.push(Leftover { id, reason })
-    }
+    _ = @place(id, boxes[id]) catch reason { leftovers.push(Leftover { id, reason }) }
   }
 
   leftovers
 }
 
-fn place(edit load: Load, edit corners: Corners, edit weak_spots: WeakSpots, id: Size, box: Box)
-    fails Reason {
-  proved require corners.follow(load) and corners.thinnest <= box.thinnest_side()
-  claim corners.follow(load) and corners.thinnest == old corners.thinnest
-  claim if fails reason { load == old load and load.explains(box, reason) }
+fn Search.place(edit self, id: Size, box: Box) fails Reason {
+  proved require @corners.thinnest <= box.thinnest_side()
+  claim if fails reason { @load == old @load and @load.explains(box, reason) }
 
-  (orientation, space) = find_spot_in_wall(load, edit corners, edit weak_spots, box)
-    else find_spot(load, edit corners, edit weak_spots, box)
-  corners.record(load.add(id, box, orientation, space.x, space.y))
+  (orientation, space) = @find_spot_in_wall(box) else @find_spot(box)
+  @corners.record(@load.add(id, box, orientation, space.x, space.y))
 }
 
 // A sweep in walls only turns a box another way if no corner takes it as the rows lie. One that was
 // turned to fill the top of a wall could overhang it, and keep the next wall out.
-fn find_spot_in_wall(
-  load: Load,
-  edit corners: Corners,
-  edit weak_spots: WeakSpots,
-  box: Box,
-) -> (Orientation, Space)? {
-  proved require corners.follow(load) and corners.thinnest <= box.thinnest_side()
-  claim corners.follow(load) and corners.thinnest == old corners.thinnest
+fn Search.find_spot_in_wall(edit self, box: Box) -> (Orientation, Space)? {
+  proved require @corners.thinnest <= box.thinnest_side()
 
-  if corners.sweep is not :in_walls { return none }
-  orientation = try box.best_for_rows(load.container)
+  if @corners.sweep is not :in_walls { return none }
+  orientation = try box.best_for_rows(@load.container)
   in_rows = Box { ..box, orientations: [orientation] }
-  find_spot(load, edit corners, edit weak_spots, in_rows) catch _ { return none }
+  @find_spot(in_rows) catch _ { return none }
 }
 
 // With fewer boxes than this in the load, it's quicker to repeat an attempt than to remember it.
 const many_boxes = 150
 
 // Finds the first corner that can take the box, and the orientation that suits that corner best.
-fn find_spot(
-  load: Load,
-  edit corners: Corners,
-  edit weak_spots: WeakSpots,
-  box: Box,
-) -> (Orientation, Space) fails Reason {
-  proved require corners.follow(load) and corners.thinnest <= box.thinnest_side()
-  claim corners.follow(load) and corners.thinnest == old corners.thinnest
+fn Search.find_spot(edit self, box: Box) -> (Orientation, Space) fails Reason {
+  proved require @corners.thinnest <= box.thinnest_side()
   claim if succeeds {
     box.orientations.has(result.0)
-      and passes_as(box, result.0, load.container)
-      and can_enter(box, load.container)
+      and passes_as(box, result.0, @load.container)
+      and can_enter(box, @load.container)
   }
 
-  claim if succeeds and load.placements.is_empty() {
-    result.1.x == 0 and result.1.y == 0 and fits_as(box, result.0, load.container)
+  claim if succeeds and @load.placements.is_empty() {
+    result.1.x == 0 and result.1.y == 0 and fits_as(box, result.0, @load.container)
   }
 
-  claim if fails reason { load.explains(box, reason) }
+  claim if fails reason { @load.explains(box, reason) }
 
-  if not box.fits_inside(load.container) { fail :too_large }
-  if not box.gets_inside(load.container) { fail :wont_pass_door }
-  if not load.can_take_weight(box) { fail :too_heavy }
+  if not box.fits_inside(@load.container) { fail :too_large }
+  if not box.gets_inside(@load.container) { fail :wont_pass_door }
+  if not @load.can_take_weight(box) { fail :too_heavy }
 
-  corners.open_for_moving(box)
+  @corners.open_for_moving(box)
   thinnest = box.thinnest_side()
-  has_door = load.container.door is not none
-  may_move = corners.frontage is not none
-  is_crowded = load.placements.size >= many_boxes
+  has_door = @load.container.door is not none
+  may_move = @corners.frontage is not none
+  is_crowded = @load.placements.size >= many_boxes
   var reason = Reason.no_room
   var limits = List<Limit>(), moves = Set<(Position, Position, Orientation)>()
-  for tried in 0..corners.open.size {
-    invariant if load.placements.is_empty() { tried == 0 } else { load.is_to_blame(box, reason) }
+  for tried in 0..@corners.open.size {
+    invariant if @load.placements.is_empty() { tried == 0 } else { @load.is_to_blame(box, reason) }
 
-    corner = corners.open[tried]
+    corner = @corners.open[tried]
 
     // A corner with nothing under it can do no more than turn :no_room into :unsupported, unless
     // the box may be moved on from there.
@@ -259,41 +233,41 @@ fn find_spot(
     // Behind a door most corners get shut in, and can do no more than give :out_of_reach.
     if has_door
         and checks_passed(reason) >= checks_passed(:out_of_reach(0))
-        and corners.is_shut_in(corner) {
+        and @corners.is_shut_in(corner) {
       continue
     }
 
     var best: (Orientation, Space)? = none, best_capacity: i128 = 0
     for at, orientation in box.orientations {
-      invariant load.placements.is_empty() or load.is_to_blame(box, reason)
-      invariant if load.placements.is_empty() {
+      invariant @load.placements.is_empty() or @load.is_to_blame(box, reason)
+      invariant if @load.placements.is_empty() {
         if best is some(spot) {
-          spot.1.x == 0 and spot.1.y == 0 and fits_as(box, spot.0, load.container)
+          spot.1.x == 0 and spot.1.y == 0 and fits_as(box, spot.0, @load.container)
         } else {
-          every done in box.orientations[..at] { not enters_as(box, done, load.container) }
+          every done in box.orientations[..at] { not enters_as(box, done, @load.container) }
         }
       }
 
       extent = box.extent(orientation)
-      if not corner.has_room(extent) or not load.container.lets_in(extent) { continue }
-      if best is not none and corners.capacity(corner, extent) <= best_capacity { continue }
+      if not corner.has_room(extent) or not @load.container.lets_in(extent) { continue }
+      if best is not none and @corners.capacity(corner, extent) <= best_capacity { continue }
       at_corner = corner.space_for(extent)
 
       // No reason is closer than crushing, so after that one refusal is as good as another.
       uses_limits = is_crowded and reason is :would_crush(_)
       space = {
         // Most attempts end here, without a search for their contacts.
-        if not load.is_supported(at_corner, corner.footing) { fail Reason.unsupported }
+        if not @load.is_supported(at_corner, corner.footing) { fail Reason.unsupported }
         if uses_limits and corner.rules_out(extent, box.weight) { fail reason }
-        rests_on = corners.contacts(at_corner)
+        rests_on = @corners.contacts(at_corner)
         if uses_limits {
-          most = most_weight(load, weak_spots, at_corner, rests_on)
+          most = @most_weight(at_corner, rests_on)
           limits.push(Limit { extent, most })
           if box.weight > most { fail reason }
         }
 
-        load.check_footing(box, at_corner, rests_on)
-        weak_spots.check_weight(load, box, rests_on)
+        @load.check_footing(box, at_corner, rests_on)
+        @weak_spots.check_weight(@load, box, rests_on)
         at_corner
       } catch refusal {
         reason = closer(reason, refusal)
@@ -301,17 +275,17 @@ fn find_spot(
 
         // It would be moved to the same place from each corner in a line.
         if is_crowded and not moves.add((at_corner.y, at_corner.z, orientation)) { continue }
-        try_nearer_door(load, corners, edit weak_spots, box, at_corner, reason) catch other {
+        @try_nearer_door(box, at_corner, reason) catch other {
           reason = closer(reason, other)
           continue
         }
       }
 
       best = (orientation, space)
-      best_capacity = corners.capacity(corner, extent)
+      best_capacity = @corners.capacity(corner, extent)
     }
 
-    for limit in limits { corners.remember(tried, limit) }
+    for limit in limits { @corners.remember(tried, limit) }
     limits.clear()
     if best is some(spot) { return spot }
   }
@@ -320,45 +294,38 @@ fn find_spot(
 }
 
 // A box that weighs more than this is sure to be refused on these contacts.
-fn most_weight(load: Load, weak_spots: WeakSpots, space: Space, rests_on: [Contact]) -> Int {
-  proved require are_on(rests_on, load.placements.size)
+fn Search.most_weight(self, space: Space, rests_on: [Contact]) -> Int {
+  proved require are_on(rests_on, @load.placements.size)
 
-  if not load.is_supported(space, contact_area(rests_on)) { return -1 }
-  weak_spots.most_weight(load, rests_on)
+  if not @load.is_supported(space, contact_area(rests_on)) { return -1 }
+  @weak_spots.most_weight(@load, rests_on)
 }
 
 // Tries a box again just far enough nearer the door, if others stick out too far for it in a space
 // that has room for it. Otherwise its refusal there stands.
-fn try_nearer_door(
-  load: Load,
-  corners: Corners,
-  edit weak_spots: WeakSpots,
-  box: Box,
-  space: Space,
-  refusal: Reason,
-) -> Space fails Reason {
-  proved require corners.follow(load)
+fn Search.try_nearer_door(edit self, box: Box, space: Space, refusal: Reason) -> Space
+    fails Reason {
   claim if fails reason {
-    reason == refusal or load.placements.is_empty() or load.is_to_blame(box, reason)
+    reason == refusal or @load.placements.is_empty() or @load.is_to_blame(box, reason)
   }
 
-  frontage = corners.frontage else fail refusal
+  frontage = @corners.frontage else fail refusal
   moved = frontage.within_reach(space) else fail refusal
-  rests_on = corners.contacts(moved)
+  rests_on = @corners.contacts(moved)
 
   // The refusal is already at least as close as either of these would be.
-  if not load.is_supported(moved, contact_area(rests_on)) or not frontage.has_room(moved) {
+  if not @load.is_supported(moved, contact_area(rests_on)) or not frontage.has_room(moved) {
     fail refusal
   }
 
   // This is much quicker than the check for access.
-  if refusal is :would_crush(_) and box.weight > weak_spots.most_weight(load, rests_on) {
+  if refusal is :would_crush(_) and box.weight > @weak_spots.most_weight(@load, rests_on) {
     fail refusal
   }
 
   {
-    load.check_footing(box, moved, rests_on)
-    weak_spots.check_weight(load, box, rests_on)
+    @load.check_footing(box, moved, rests_on)
+    @weak_spots.check_weight(@load, box, rests_on)
   } catch other {
     fail closer(refusal, other)
   }

@@ -19,7 +19,7 @@ test "a box is moved toward the door from a corner that's one of many in the air
   corners.record(load.add(13, Box { ..sheet, width: 6, height: 5 }, :upright, 5, 2))
 
   // The corner at (0, 4, 5) is behind box 12, and comes before the one on top of box 13.
-  var weak_spots = WeakSpots.new()
-  (_, space) = find_spot(load, edit corners, edit weak_spots, Box { ..sheet, height: 7 })
+  var search = Search { load, corners }
+  (_, space) = search.find_spot(Box { ..sheet, height: 7 })
   expect (space.x, space.y, space.z) == (5, 4, 5)
 }
