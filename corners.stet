@@ -19,10 +19,8 @@ import ./load {
 import ./obstacles { Obstacle, add_obstacle }
 import ./space { Area, Position, Space }
 
-// Which corners are tried first: those nearest to the back wall, or to the floor. A sweep in rows
-// also starts from the floor, but turns equal boxes the same way where it can, so their tops are
-// level. A sweep in walls builds such rows from the back, as a door calls for.
-pub type Sweep = back_first | floor_first | in_rows | in_walls
+// Which corners are tried first: those nearest to the back wall, or to the floor.
+pub type Sweep = back_first | floor_first
 
 data Point { x: Position, y: Position, z: Position }
 
@@ -36,9 +34,9 @@ const most_limits = 24
 pub type Corner {
   point: Point,
   // The free distance along each axis.
-  length: Position,
-  width: Position,
-  height: Position,
+  pub readonly length: Position,
+  pub readonly width: Position,
+  pub readonly height: Position,
   // The obstacles that lie off those axes. None of them hides another.
   obstacles: List<Obstacle> = [],
   // No box here can have more of its base supported than this.
@@ -102,7 +100,7 @@ fn Corner.look_past(edit self, space: Space, thinnest: Length) {
 
 pub type Corners {
   container: Container,
-  pub readonly sweep: Sweep,
+  sweep: Sweep,
   // The shortest side of any box. A corner with less room than this is closed.
   pub readonly thinnest: Length,
   // No box has a base with a shorter side than this.
@@ -158,17 +156,6 @@ pub fn Corners.new(
   corners.columns.push(Column { x: 0, y: 0, levels: [0], open_levels: [0] })
   corners.open_at(0, 0)
   corners
-}
-
-// How well an orientation suits the corner: roughly how many boxes of this extent would fit in a
-// grid that starts there, or for a sweep in rows, in the whole container.
-pub fn Corners.capacity(self, corner: Corner, extent: Extent) -> i128 {
-  room: (Position, Position, Position) = match @sweep {
-    :back_first | :floor_first | :in_walls => (corner.length, corner.width, corner.height)
-    :in_rows => (@container.length, @container.width, @container.height)
-  }
-
-  i128(room.0 / extent.length) * (room.1 / extent.width) * (room.2 / extent.height)
 }
 
 // Whether every box is sure to be out of reach at the corner, and wherever it's moved from there.
@@ -299,7 +286,7 @@ fn Corners.place_in_sweep(self, point: Point) -> Size {
 
 fn Sweep.rank(self, point: Point) -> (Int, Int, Int) {
   match self {
-    :back_first | :in_walls => (point.x, point.z, point.y)
-    :floor_first | :in_rows => (point.z, point.x, point.y)
+    :back_first => (point.x, point.z, point.y)
+    :floor_first => (point.z, point.x, point.y)
   }
 }

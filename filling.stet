@@ -1,12 +1,13 @@
 // The search that fills one container.
 
-import ./cargo { Box, Container, Orientation }
-import ./corners { Corners, Limit, Sweep }
+import ./cargo { Box, Extent, Orientation }
+import ./corners { Corner, Corners, Limit }
 import ./load {
   Contact, Load, Reason, are_on, can_enter, checks_passed, closer, contact_area, enters_as, fits_as,
   passes_as,
 }
 import ./space { Position, Space }
+import ./strategies { Strategy, Turning }
 import ./weak_spots { WeakSpots }
 
 pub data Leftover { id: Size, reason: Reason }
@@ -26,50 +27,13 @@ spec fn is_offerable(id: Size, boxes: [Box], corners: Corners) -> Bool {
 
 pub data Filling { load: Load, leftovers: List<Leftover> }
 
-// Which boxes are offered first.
-pub type Priority = largest | sturdiest
-
-// No one greedy order suits all cargo. Offering the boxes for later stops first keeps each stop's
-// boxes together, so the general strategies that do that come first, and win ties.
-pub table Strategy | by_stop: Bool | priority: Priority | sweep: Sweep {
-  walls_by_stop    | true          | :largest           | :back_first
-  layers_by_stop   | true          | :sturdiest         | :floor_first
-  mixed_walls      | false         | :sturdiest         | :back_first
-  mixed_layers     | false         | :largest           | :floor_first
-  plain_rows       | false         | :largest           | :in_rows
-  plain_walls      | true          | :largest           | :in_walls
-}
-
-// Only plain_walls is sure to place equal boxes that fit in rows, whatever their stops and limits.
-// It's slow, and seldom the best for mixed cargo unless there's a door.
-pub fn Strategy.suits(self, boxes: [Box], containers: [Container]) -> Bool {
-  self is not :plain_walls
-    or containers.any(container => container.door is not none)
-    or are_mostly_one_size(boxes)
-}
-
-fn are_mostly_one_size(boxes: [Box]) -> Bool {
-  // A size that more than half of them have has to be the middle one.
-  sizes = boxes.map(box => box.size()).sorted()
-  middle = sizes.get(sizes.size / 2) else return false
-  sizes.count(size => size == middle) > sizes.size / 2
-}
-
-// Boxes with lower ranks are offered first.
-pub fn Strategy.rank(self, box: Box) -> (i128, Int, i128) {
-  stop = if @by_stop { i128(box.stop) } else { 0 }
-
-  // If boxes can make a single tower at all, they can with the highest of these at the bottom.
-  strength = match @priority {
-    :largest => 0
-    :sturdiest => box.max_load + box.weight
-  }
-
-  (-stop, -strength, -box.volume())
-}
-
 // A load that's being filled, and what the search knows about it.
-type Search { load: Load, corners: Corners, weak_spots: WeakSpots = WeakSpots.new() }
+type Search {
+  load: Load,
+  turning: Turning,
+  corners: Corners,
+  weak_spots: WeakSpots = WeakSpots.new(),
+}
   claim @corners.follow(@load)
   claim every method {
     @load.has_terms_of((old self).load) and @corners.thinnest == (old self).corners.thinnest
@@ -79,7 +43,7 @@ type Search { load: Load, corners: Corners, weak_spots: WeakSpots = WeakSpots.ne
 // with first claim take all the room that they can before the others are offered.
 pub fn fill(
   take load: Load,
-  sweep: Sweep,
+  strategy: Strategy,
   boxes: [Box],
   waiting: [Size],
   has_first_claim: pure fn(Size) -> Bool,
@@ -95,8 +59,8 @@ pub fn fill(
   if waiting.is_empty() { return Filling { load, leftovers: [] } }
   thinnest = waiting.map(id => boxes[id].thinnest_side()).min() else never
   narrowest = waiting.map(id => boxes[id].narrowest_base()).min() else never
-  corners = Corners.new(load.container, sweep, thinnest, narrowest)
-  var search = Search { load, corners }
+  corners = Corners.new(load.container, strategy.sweep, thinnest, narrowest)
+  var search = Search { load, turning: strategy.turning, corners }
   claimants = waiting.filter(id => has_first_claim(id))
   others = waiting.filter(id => not has_first_claim(id))
   prove every id: Size {
@@ -176,16 +140,15 @@ fn Search.place(edit self, id: Size, box: Box) fails Reason {
   proved require @corners.thinnest <= box.thinnest_side()
   claim if fails reason { @load == old @load and @load.explains(box, reason) }
 
-  (orientation, space) = @find_spot_in_wall(box) else @find_spot(box)
+  (orientation, space) = @find_spot_in_rows(box) else @find_spot(box)
   @corners.record(@load.add(id, box, orientation, space.x, space.y))
 }
 
-// A sweep in walls only turns a box another way if no corner takes it as the rows lie. One that was
-// turned to fill the top of a wall could overhang it, and keep the next wall out.
-fn Search.find_spot_in_wall(edit self, box: Box) -> (Orientation, Space)? {
+// For a strategy that turns boxes as the rows lie, finds the first corner that takes the box so.
+fn Search.find_spot_in_rows(edit self, box: Box) -> (Orientation, Space)? {
   proved require @corners.thinnest <= box.thinnest_side()
 
-  if @corners.sweep is not :in_walls { return none }
+  if @turning is not :as_rows_lie { return none }
   orientation = try box.best_for_rows(@load.container)
   in_rows = Box { ..box, orientations: [orientation] }
   @find_spot(in_rows) catch _ { return none }
@@ -250,7 +213,7 @@ fn Search.find_spot(edit self, box: Box) -> (Orientation, Space) fails Reason {
 
       extent = box.extent(orientation)
       if not corner.has_room(extent) or not @load.container.lets_in(extent) { continue }
-      if best is not none and @corners.capacity(corner, extent) <= best_capacity { continue }
+      if best is not none and @capacity(corner, extent) <= best_capacity { continue }
       at_corner = corner.space_for(extent)
 
       // No reason is closer than crushing, so after that one refusal is as good as another.
@@ -282,7 +245,7 @@ fn Search.find_spot(edit self, box: Box) -> (Orientation, Space) fails Reason {
       }
 
       best = (orientation, space)
-      best_capacity = @corners.capacity(corner, extent)
+      best_capacity = @capacity(corner, extent)
     }
 
     for limit in limits { @corners.remember(tried, limit) }
@@ -291,6 +254,17 @@ fn Search.find_spot(edit self, box: Box) -> (Orientation, Space) fails Reason {
   }
 
   fail reason
+}
+
+// How well an orientation suits the corner: roughly how many boxes of this extent would fit in a
+// grid.
+fn Search.capacity(self, corner: Corner, extent: Extent) -> i128 {
+  room: (Position, Position, Position) = match @turning {
+    :for_corner | :as_rows_lie => (corner.length, corner.width, corner.height)
+    :for_container => (@load.container.length, @load.container.width, @load.container.height)
+  }
+
+  i128(room.0 / extent.length) * (room.1 / extent.width) * (room.2 / extent.height)
 }
 
 // A box that weighs more than this is sure to be refused on these contacts.

@@ -1,4 +1,4 @@
-import ./cargo { Door }
+import ./cargo { Container, Door }
 
 test "a box with first claim is tried again before those with none are offered" {
   // The lid is offered between the two posts, and has to rest on both.
@@ -6,7 +6,7 @@ test "a box with first claim is tried again before those with none are offered" 
   lid = Box { ..post, length: 2, height: 1 }
   cube = Box { ..post, height: 1 }
   empty = Load.empty(0, Container { length: 2, width: 1, height: 3 }, 75)
-  filled = fill(empty, :floor_first, [cube, post, lid, post], [0, 1, 2, 3], id => id > 0)
+  filled = fill(empty, :mixed_layers, [cube, post, lid, post], [0, 1, 2, 3], id => id > 0)
   expect filled.load.placements.map(placed => placed.id) == [1, 3, 2]
 }
 
@@ -19,7 +19,7 @@ test "a box is moved toward the door from a corner that's one of many in the air
   corners.record(load.add(13, Box { ..sheet, width: 6, height: 5 }, :upright, 5, 2))
 
   // The corner at (0, 4, 5) is behind box 12, and comes before the one on top of box 13.
-  var search = Search { load, corners }
+  var search = Search { load, turning: :for_corner, corners }
   (_, space) = search.find_spot(Box { ..sheet, height: 7 })
   expect (space.x, space.y, space.z) == (5, 4, 5)
 }

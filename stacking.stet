@@ -10,9 +10,10 @@ must terminate
 part proofs/reasons
 
 import ./cargo
-import ./filling { Strategy, times_left }
+import ./filling { times_left }
 import ./load as loads { can_enter, checks_passed, is_small_enough }
 import ./space
+import ./strategies { Strategy }
 
 pub type Length = cargo.Length
 pub type Reach = cargo.Reach
@@ -223,13 +224,8 @@ fn pack_by(
     }
 
     empty = Load.empty(container_id, container, min_support)
-    filled = filling.fill(
-      empty,
-      strategy.sweep,
-      boxes,
-      waiting,
-      id => first_claims.get(id) == container_id,
-    )
+    filled =
+      filling.fill(empty, strategy, boxes, waiting, id => first_claims.get(id) == container_id)
     spec before = reasons
     keep_closer(edit reasons, filled.leftovers)
     prove every it in filled.leftovers {
