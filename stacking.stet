@@ -126,23 +126,23 @@ pub fn pack(boxes: [Box], containers: [Container], min_support: Percent = 75) ->
   claim are_as_given(result.loads, boxes, containers, min_support)
   claim result.leaves_fairly(boxes, containers)
 
-  plan = best_plan(boxes, containers, min_support, FirstClaims())
+  plan = best_plan(boxes, containers, min_support, LastContainers())
   if plan.leftovers.is_empty() or plan.loads.size == containers.size { return plan }
 
   // Some boxes may have taken the only room for others, though they had somewhere else to go. That
-  // can't be so if they all have the same last chance.
-  first_claims = last_chances(boxes, containers)
-  if Set.of(first_claims.values()).size <= 1 { return plan }
-  other = best_plan(boxes, containers, min_support, first_claims)
+  // can't be so if they all have the same last container.
+  last_containers = find_last_containers(boxes, containers)
+  if Set.of(last_containers.values()).size <= 1 { return plan }
+  other = best_plan(boxes, containers, min_support, last_containers)
   if other.merit() > plan.merit() { other } else { plan }
 }
 
-// By a box's id, the id of the container that it has first claim on.
-type FirstClaims = Map<Size, Size>
+// By a box's id, the id of the last container that could take it, if any could. A box has first
+// claim on that container, so with an empty map no box has first claim on any.
+type LastContainers = Map<Size, Size>
 
-// The last container that could take each box, if any could.
-fn last_chances(boxes: [Box], containers: [Container]) -> FirstClaims {
-  var found = FirstClaims()
+fn find_last_containers(boxes: [Box], containers: [Container]) -> LastContainers {
+  var found = LastContainers()
   for id, box in boxes {
     last = containers.find_last_where(it => box.weight <= it.max_weight and box.gets_inside(it))
     if last is some(container_id) { found[id] = container_id }
@@ -155,17 +155,17 @@ fn best_plan(
   boxes: [Box],
   containers: [Container],
   min_support: Percent,
-  first_claims: FirstClaims,
+  last_containers: LastContainers,
 ) -> Plan {
   claim result.accounts_for(boxes)
   claim are_as_given(result.loads, boxes, containers, min_support)
   claim result.leaves_fairly(boxes, containers)
 
-  var best = pack_by(Strategy.all[0], boxes, containers, min_support, first_claims)
+  var best = pack_by(Strategy.all[0], boxes, containers, min_support, last_containers)
   for strategy in Strategy.all[1..] {
     if best.leftovers.is_empty() and best.loads.size <= 1 { break }
     if not strategy.suits(boxes, containers) { continue }
-    other = pack_by(strategy, boxes, containers, min_support, first_claims)
+    other = pack_by(strategy, boxes, containers, min_support, last_containers)
     if other.merit() > best.merit() { best = other }
   }
 
@@ -202,7 +202,7 @@ fn pack_by(
   boxes: [Box],
   containers: [Container],
   min_support: Percent,
-  first_claims: FirstClaims,
+  last_containers: LastContainers,
 ) -> Plan {
   claim result.accounts_for(boxes)
   claim are_as_given(result.loads, boxes, containers, min_support)
@@ -225,7 +225,7 @@ fn pack_by(
 
     empty = Load.empty(container_id, container, min_support)
     filled =
-      filling.fill(empty, strategy, boxes, waiting, id => first_claims.get(id) == container_id)
+      filling.fill(empty, strategy, boxes, waiting, id => last_containers.get(id) == container_id)
     spec before = reasons
     keep_closer(edit reasons, filled.leftovers)
     prove every it in filled.leftovers {

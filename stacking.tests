@@ -22,7 +22,7 @@ test "the plan is the first that leaves the least volume, in the fewest containe
     samples.any(one => 2 * samples.count(other => other.sides == one.sides) > samples.size)
   plans = Strategy.all
     .filter(strategy => has_door or is_mostly_one_size or strategy is not :plain_walls)
-    .map(strategy => pack_by(strategy, boxes, containers, 75, FirstClaims()))
+    .map(strategy => pack_by(strategy, boxes, containers, 75, LastContainers()))
   expect plans.min_by(plan => (volume_left(plan, boxes), plan.loads.size))
     == pack(boxes, containers)
 }
@@ -41,16 +41,16 @@ test "first claims are only used if a box is left, a container is empty and the 
   })
 
   // A container could take a box if it does when that's all there is.
-  var first_claims = FirstClaims()
+  var last_containers = LastContainers()
   for id, box in boxes {
     for container_id, container in containers {
-      if pack([box], [container]).leftovers.is_empty() { first_claims[id] = container_id }
+      if pack([box], [container]).leftovers.is_empty() { last_containers[id] = container_id }
     }
   }
 
-  var plans: List<Plan> = [best_plan(boxes, containers, 75, FirstClaims())]
+  var plans: List<Plan> = [best_plan(boxes, containers, 75, LastContainers())]
   if plans[0].leftovers.size > 0 and plans[0].loads.size < containers.size {
-    plans.push(best_plan(boxes, containers, 75, first_claims))
+    plans.push(best_plan(boxes, containers, 75, last_containers))
   }
 
   expect plans.min_by(plan => (volume_left(plan, boxes), plan.loads.size))
