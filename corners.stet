@@ -18,17 +18,15 @@ import ./load {
 }
 import ./obstacles { Obstacle, add_obstacle }
 import ./space { Area, Position, Space }
+import ./weak_spots { Cap }
 
 // Which corners are tried first: those nearest to the back wall, or to the floor.
 pub type Sweep = back_first | floor_first
 
 data Point { x: Position, y: Position, z: Position }
 
-// A box of this extent is sure to be refused at a corner if it weighs more than the most.
-pub data Limit { extent: Extent, most: Int }
-
-// A corner remembers enough limits for a few sizes of box. More would take too long to look up.
-const most_limits = 24
+// A corner remembers enough caps for a few sizes of box. More would take too long to look up.
+const most_caps = 24
 
 // A point with nothing above it. A box would extend from it toward higher x, y and z.
 pub type Corner {
@@ -44,8 +42,8 @@ pub type Corner {
   // With a door, no box can begin before this x at the corner's y and z, since another would be in
   // its place or in front of it.
   clear_from: Position = 0,
-  // Later boxes only add to the weight below, so a limit holds until one changes its contacts.
-  limits: List<Limit> = [],
+  // The most that a box could weigh here, for each extent that has been tried lately.
+  caps: List<(Extent, Cap)> = [],
 }
 
 pub fn Corner.space_for(self, extent: Extent) -> Space {
@@ -62,7 +60,7 @@ pub fn Corner.has_room(self, extent: Extent) -> Bool {
 pub fn Corner.narrowest_way(self) -> Int { min(@length, min(@width, @height)) }
 
 pub fn Corner.rules_out(self, extent: Extent, weight: Weight) -> Bool {
-  @limits.any(it => it.extent == extent and weight > it.most)
+  @caps.any(((tried, cap)) => tried == extent and cap.rules_out(weight))
 }
 
 // Takes away the room that an obstacle fills, along with all the room under it.
@@ -187,15 +185,15 @@ pub inline fn Corners.contacts(self, space: Space) -> List<Contact> {
   found
 }
 
-// Records a limit for the open corner at this place in the sweep.
-pub fn Corners.remember(edit self, at: Size, limit: Limit) {
+// Records a cap for the open corner at this place in the sweep.
+pub fn Corners.remember(edit self, at: Size, extent: Extent, cap: Cap) {
   proved require at < @open.size
   claim @open.size == old @open.size
 
-  edit limits = @open[at].limits
-  limits.retain(it => it.extent != limit.extent)
-  if limits.size >= most_limits { limits.clear() }
-  limits.push(limit)
+  edit caps = @open[at].caps
+  caps.retain(((tried, _)) => tried != extent)
+  if caps.size >= most_caps { caps.clear() }
+  caps.push((extent, cap))
 }
 
 // Records a box that has been loaded. It makes a corner on its top, and each corner that it covers
@@ -233,8 +231,8 @@ fn Corners.update_open_corners(edit self, space: Space) {
     if corner.point.z == space.top() {
       span = corner.span()
       corner.footing = min(corner.footing + span.area_on(space), span.base_area())
-      corner.limits.retain(
-        it => not Space.at(span.x, span.y, span.z, it.extent).shares_column(space)
+      corner.caps.retain(
+        ((tried, _)) => not Space.at(span.x, span.y, span.z, tried).shares_column(space)
       )
     }
   }

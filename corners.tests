@@ -138,11 +138,11 @@ test "the corners beside a stack of flat boxes aren't all kept open" {
     == [Point { x: 0, y: 0, z: 50 }, Point { x: 4, y: 0, z: 0 }]
 }
 
-test "a corner's limit holds until a box comes under that extent" {
+test "a corner's cap holds until a box comes under that extent" {
   var corners = after_one_box(:back_first, Extent { length: 2, width: 8, height: 1 })
   short = Extent { length: 2, width: 2, height: 2 }
   long = Extent { ..short, length: 3 }
-  for extent in [short, long] { corners.remember(0, Limit { extent, most: 5 }) }
+  for extent in [short, long] { corners.remember(0, extent, :up_to(5)) }
   expect corners.open[0].rules_out(long, 6) and not corners.open[0].rules_out(long, 5)
 
   corners.record(Space { x: 2, y: 0, z: 0, length: 2, width: 8, height: 1 })

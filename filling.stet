@@ -1,14 +1,14 @@
 // The search that fills one container.
 
 import ./cargo { Box, Extent, Orientation }
-import ./corners { Corner, Corners, Limit }
+import ./corners { Corner, Corners }
 import ./load {
   Contact, Load, Reason, are_on, can_enter, checks_passed, closer, contact_area, enters_as, fits_as,
   passes_as,
 }
 import ./space { Position, Space }
 import ./strategies { Strategy, Turning }
-import ./weak_spots { WeakSpots }
+import ./weak_spots { Cap, WeakSpots }
 
 pub data Leftover { id: Size, reason: Reason }
 
@@ -182,7 +182,7 @@ fn Search.find_spot(edit self, box: Box) -> (Orientation, Space) fails Reason {
   may_move = @corners.frontage is not none
   is_crowded = @load.placements.size >= many_boxes
   var reason = Reason.no_room
-  var limits = List<Limit>(), moves = Set<(Position, Position, Orientation)>()
+  var caps = List<(Extent, Cap)>(), moves = Set<(Position, Position, Orientation)>()
   for tried in 0..@corners.open.size {
     invariant if @load.placements.is_empty() { tried == 0 } else { @load.is_to_blame(box, reason) }
 
@@ -217,16 +217,16 @@ fn Search.find_spot(edit self, box: Box) -> (Orientation, Space) fails Reason {
       at_corner = corner.space_for(extent)
 
       // No reason is closer than crushing, so after that one refusal is as good as another.
-      uses_limits = is_crowded and reason is :would_crush(_)
+      uses_caps = is_crowded and reason is :would_crush(_)
       space = {
         // Most attempts end here, without a search for their contacts.
         if not @load.is_supported(at_corner, corner.footing) { fail Reason.unsupported }
-        if uses_limits and corner.rules_out(extent, box.weight) { fail reason }
+        if uses_caps and corner.rules_out(extent, box.weight) { fail reason }
         rests_on = @corners.contacts(at_corner)
-        if uses_limits {
-          most = @most_weight(at_corner, rests_on)
-          limits.push(Limit { extent, most })
-          if box.weight > most { fail reason }
+        if uses_caps {
+          cap = @weak_spots.cap(@load, at_corner, rests_on)
+          caps.push((extent, cap))
+          if cap.rules_out(box.weight) { fail reason }
         }
 
         @load.check_footing(box, at_corner, rests_on)
@@ -248,8 +248,8 @@ fn Search.find_spot(edit self, box: Box) -> (Orientation, Space) fails Reason {
       best_capacity = @capacity(corner, extent)
     }
 
-    for limit in limits { @corners.remember(tried, limit) }
-    limits.clear()
+    for (extent, cap) in caps { @corners.remember(tried, extent, cap) }
+    caps.clear()
     if best is some(spot) { return spot }
   }
 
@@ -265,14 +265,6 @@ fn Search.capacity(self, corner: Corner, extent: Extent) -> i128 {
   }
 
   i128(room.0 / extent.length) * (room.1 / extent.width) * (room.2 / extent.height)
-}
-
-// A box that weighs more than this is sure to be refused on these contacts.
-fn Search.most_weight(self, space: Space, rests_on: [Contact]) -> Int {
-  proved require are_on(rests_on, @load.placements.size)
-
-  if not @load.is_supported(space, contact_area(rests_on)) { return -1 }
-  @weak_spots.most_weight(@load, rests_on)
 }
 
 // Tries a box again just far enough nearer the door, if others stick out too far for it in a space
@@ -293,7 +285,7 @@ fn Search.try_nearer_door(edit self, box: Box, space: Space, refusal: Reason) ->
   }
 
   // This is much quicker than the check for access.
-  if refusal is :would_crush(_) and box.weight > @weak_spots.most_weight(@load, rests_on) {
+  if refusal is :would_crush(_) and @weak_spots.cap(@load, moved, rests_on).rules_out(box.weight) {
     fail refusal
   }
 

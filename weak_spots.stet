@@ -2,10 +2,26 @@
 // near the floor is at its limit, every waiting box fails at every corner above it, and each of
 // those attempts would otherwise follow its weight down the whole stack.
 //
-// What's remembered can only refuse a box. The load itself checks each one that's accepted.
+// So there are three ways to learn that a box is too heavy for a place, each quicker than the last.
+// 1. Load.gains_from passes its weight down the stack. Only this can accept a box.
+// 2. WeakSpots learns from those refusals. It can then name a box that would be crushed, or give
+//    the place a Cap, which judges any weight.
+// 3. A Corner remembers its Cap for each extent, which saves finding the contacts again.
 
-import ./cargo { Box, heaviest }
-import ./load { Contact, Load, Reason, are_on }
+import ./cargo { Box, Weight, heaviest }
+import ./load { Contact, Load, Reason, are_on, contact_area }
+import ./space { Space }
+
+// The most that a box could weigh at some place, as far as is known. A lighter one may still be
+// refused. Later boxes only add to the weight below, so a cap holds until one changes the contacts.
+pub type Cap = unsupported | up_to(Weight)
+
+pub fn Cap.rules_out(self, weight: Weight) -> Bool {
+  match self {
+    :unsupported => true
+    :up_to(most) => weight > most
+  }
+}
 
 pub type WeakSpots {
   // By a box's step and then a weak box's, the fraction of any weight on the first that gets to the
@@ -15,9 +31,6 @@ pub type WeakSpots {
   claim every step, row in @fractions {
     every weak, _ in row { weak <= step }
   }
-
-// This is far more than floats lose on the way down a stack. Closer cases are left to the load.
-const margin = 1e-9
 
 pub fn WeakSpots.new() -> WeakSpots { WeakSpots {} }
 
@@ -33,42 +46,60 @@ pub fn WeakSpots.check_weight(edit self, load: Load, box: Box, rests_on: [Contac
   }
 }
 
-// A box on these contacts is sure to crush a known weak one if it weighs more than this.
-pub fn WeakSpots.most_weight(self, load: Load, rests_on: [Contact]) -> Int {
+pub fn WeakSpots.cap(self, load: Load, space: Space, rests_on: [Contact]) -> Cap {
   proved require are_on(rests_on, load.placements.size)
 
-  var most = heaviest
-  last = rests_on.last() else return most
-  row = @fractions.get(last.step) else return most
-  for weak, _ in row {
-    bearable = load.spare_strength(weak) * (1.0 + margin) / @fraction_to(weak, rests_on)
-    if bearable.to_int() is some(weight) { most = min(most, weight) }
+  if not load.is_supported(space, contact_area(rests_on)) { return :unsupported }
+  var most: Weight = heaviest
+  if @known_under(rests_on) is some(known) {
+    for weak, _ in known {
+      most = min(most, @strain(load, weak, rests_on).most_weight())
+    }
   }
 
-  most
+  :up_to(most)
 }
 
-fn WeakSpots.fraction_to(self, weak: Size, rests_on: [Contact]) -> F64 {
-  mean_by_area(rests_on, step => @fractions.get(step)?.get(weak) else 0.0)
-}
-
-// Returns the id of a box that's already known to be too weak for this one. Leaving out a contact
-// that isn't known can only understate the weight.
+// Returns the id of a box that's already known to be too weak for this one.
 fn WeakSpots.find_crushed(self, load: Load, box: Box, rests_on: [Contact]) -> Size? {
   proved require are_on(rests_on, load.placements.size)
   claim if result is some(id) { load.is_to_blame(box, :would_crush(id)) }
 
-  last = try rests_on.last()
-  for weak, _ in try @fractions.get(last.step) {
+  for weak, _ in try @known_under(rests_on) {
     if load.could_bear_all(weak, box) { continue }
-    fraction = @fraction_to(weak, rests_on)
-    if F64(box.weight) * fraction > load.spare_strength(weak) * (1.0 + margin) {
-      return load.placements[weak].id
-    }
+    if @strain(load, weak, rests_on).is_too_much(box.weight) { return load.placements[weak].id }
   }
 
   none
 }
+
+// The weak boxes that are known to be under the last of these contacts, by their steps.
+fn WeakSpots.known_under(self, rests_on: [Contact]) -> read Map<Size, F64>? {
+  last = try rests_on.last()
+  @fractions.get(last.step)
+}
+
+// The fraction of the weight at some place that gets to a weak box, and how much more that can
+// bear.
+data Strain { fraction: F64, spare: F64 }
+
+// This is far more than floats lose on the way down a stack. Closer cases are left to the load.
+const margin = 1e-9
+
+// Leaving out a contact that isn't known can only understate the weight.
+fn WeakSpots.strain(self, load: Load, weak: Size, rests_on: [Contact]) -> Strain {
+  proved require weak < load.placements.size
+
+  Strain {
+    fraction: mean_by_area(rests_on, step => @fractions.get(step)?.get(weak) else 0.0),
+    spare: load.spare_strength(weak) * (1.0 + margin),
+  }
+}
+
+// These two can round differently for a weight that's right on the margin. Either answer is safe,
+// but writing one in terms of the other could change which box a reason names.
+fn Strain.is_too_much(self, weight: Weight) -> Bool { F64(weight) * @fraction > @spare }
+fn Strain.most_weight(self) -> Weight { (@spare / @fraction).to_int(0, heaviest) else heaviest }
 
 // Records how much of the weight on each of these contacts gets to the box with this id.
 fn WeakSpots.learn(edit self, load: Load, rests_on: [Contact], id: Size) {
