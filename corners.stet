@@ -60,7 +60,8 @@ pub fn Corner.has_room(self, extent: Extent) -> Bool {
 pub fn Corner.narrowest_way(self) -> Int { min(@length, min(@width, @height)) }
 
 pub fn Corner.rules_out(self, extent: Extent, weight: Weight) -> Bool {
-  @caps.any(((tried, cap)) => tried == extent and cap.rules_out(weight))
+  (_, cap) = @caps.first_where(((tried, _)) => tried == extent) else return false
+  cap.rules_out(weight)
 }
 
 // Takes away the room that an obstacle fills, along with all the room under it.

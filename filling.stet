@@ -1,6 +1,9 @@
-// The search that fills one container.
+// The search that fills one container. This offers the boxes in turn, and spots.stet finds a place
+// for each.
 
-import ./cargo { Box, Extent, Orientation }
+part spots
+
+import ./cargo { Box, Extent, Length, Orientation }
 import ./corners { Corner, Corners }
 import ./load {
   Contact, Load, Reason, are_on, can_enter, checks_passed, closer, contact_area, enters_as, fits_as,
@@ -8,7 +11,7 @@ import ./load {
 }
 import ./space { Position, Space }
 import ./strategies { Strategy, Turning }
-import ./weak_spots { Cap, WeakSpots }
+import ./weak_spots { WeakSpots }
 
 pub data Leftover { id: Size, reason: Reason }
 
@@ -140,161 +143,10 @@ fn Search.place(edit self, id: Size, box: Box) fails Reason {
   proved require @corners.thinnest <= box.thinnest_side()
   claim if fails reason { @load == old @load and @load.explains(box, reason) }
 
-  (orientation, space) = @find_spot_in_rows(box) else @find_spot(box)
-  @corners.record(@load.add(id, box, orientation, space.x, space.y))
-}
-
-// For a strategy that turns boxes as the rows lie, finds the first corner that takes the box so.
-fn Search.find_spot_in_rows(edit self, box: Box) -> (Orientation, Space)? {
-  proved require @corners.thinnest <= box.thinnest_side()
-
-  if @turning is not :as_rows_lie { return none }
-  orientation = try box.best_for_rows(@load.container)
-  in_rows = Box { ..box, orientations: [orientation] }
-  @find_spot(in_rows) catch _ { return none }
-}
-
-// With fewer boxes than this in the load, it's quicker to repeat an attempt than to remember it.
-const many_boxes = 150
-
-// Finds the first corner that can take the box, and the orientation that suits that corner best.
-fn Search.find_spot(edit self, box: Box) -> (Orientation, Space) fails Reason {
-  proved require @corners.thinnest <= box.thinnest_side()
-  claim if succeeds {
-    box.orientations.has(result.0)
-      and passes_as(box, result.0, @load.container)
-      and can_enter(box, @load.container)
-  }
-
-  claim if succeeds and @load.placements.is_empty() {
-    result.1.x == 0 and result.1.y == 0 and fits_as(box, result.0, @load.container)
-  }
-
-  claim if fails reason { @load.explains(box, reason) }
-
   if not box.fits_inside(@load.container) { fail :too_large }
   if not box.gets_inside(@load.container) { fail :wont_pass_door }
   if not @load.can_take_weight(box) { fail :too_heavy }
 
-  @corners.open_for_moving(box)
-  thinnest = box.thinnest_side()
-  has_door = @load.container.door is not none
-  may_move = @corners.frontage is not none
-  is_crowded = @load.placements.size >= many_boxes
-  var reason = Reason.no_room
-  var caps = List<(Extent, Cap)>(), moves = Set<(Position, Position, Orientation)>()
-  for tried in 0..@corners.open.size {
-    invariant if @load.placements.is_empty() { tried == 0 } else { @load.is_to_blame(box, reason) }
-
-    corner = @corners.open[tried]
-
-    // A corner with nothing under it can do no more than turn :no_room into :unsupported, unless
-    // the box may be moved on from there.
-    if corner.footing == 0 and reason is not :no_room and not may_move { continue }
-    if corner.narrowest_way() < thinnest { continue }
-
-    // Behind a door most corners get shut in, and can do no more than give :out_of_reach.
-    if has_door
-        and checks_passed(reason) >= checks_passed(:out_of_reach(0))
-        and @corners.is_shut_in(corner) {
-      continue
-    }
-
-    var best: (Orientation, Space)? = none, best_capacity: i128 = 0
-    for at, orientation in box.orientations {
-      invariant @load.placements.is_empty() or @load.is_to_blame(box, reason)
-      invariant if @load.placements.is_empty() {
-        if best is some(spot) {
-          spot.1.x == 0 and spot.1.y == 0 and fits_as(box, spot.0, @load.container)
-        } else {
-          every done in box.orientations[..at] { not enters_as(box, done, @load.container) }
-        }
-      }
-
-      extent = box.extent(orientation)
-      if not corner.has_room(extent) or not @load.container.lets_in(extent) { continue }
-      if best is not none and @capacity(corner, extent) <= best_capacity { continue }
-      at_corner = corner.space_for(extent)
-
-      // No reason is closer than crushing, so after that one refusal is as good as another.
-      uses_caps = is_crowded and reason is :would_crush(_)
-      space = {
-        // Most attempts end here, without a search for their contacts.
-        if not @load.is_supported(at_corner, corner.footing) { fail Reason.unsupported }
-        if uses_caps and corner.rules_out(extent, box.weight) { fail reason }
-        rests_on = @corners.contacts(at_corner)
-        if uses_caps {
-          cap = @weak_spots.cap(@load, at_corner, rests_on)
-          caps.push((extent, cap))
-          if cap.rules_out(box.weight) { fail reason }
-        }
-
-        @load.check_footing(box, at_corner, rests_on)
-        @weak_spots.check_weight(@load, box, rests_on)
-        at_corner
-      } catch refusal {
-        reason = closer(reason, refusal)
-        if not may_move { continue }
-
-        // It would be moved to the same place from each corner in a line.
-        if is_crowded and not moves.add((at_corner.y, at_corner.z, orientation)) { continue }
-        @try_nearer_door(box, at_corner, reason) catch other {
-          reason = closer(reason, other)
-          continue
-        }
-      }
-
-      best = (orientation, space)
-      best_capacity = @capacity(corner, extent)
-    }
-
-    for (extent, cap) in caps { @corners.remember(tried, extent, cap) }
-    caps.clear()
-    if best is some(spot) { return spot }
-  }
-
-  fail reason
-}
-
-// How well an orientation suits the corner: roughly how many boxes of this extent would fit in a
-// grid.
-fn Search.capacity(self, corner: Corner, extent: Extent) -> i128 {
-  room: (Position, Position, Position) = match @turning {
-    :for_corner | :as_rows_lie => (corner.length, corner.width, corner.height)
-    :for_container => (@load.container.length, @load.container.width, @load.container.height)
-  }
-
-  i128(room.0 / extent.length) * (room.1 / extent.width) * (room.2 / extent.height)
-}
-
-// Tries a box again just far enough nearer the door, if others stick out too far for it in a space
-// that has room for it. Otherwise its refusal there stands.
-fn Search.try_nearer_door(edit self, box: Box, space: Space, refusal: Reason) -> Space
-    fails Reason {
-  claim if fails reason {
-    reason == refusal or @load.placements.is_empty() or @load.is_to_blame(box, reason)
-  }
-
-  frontage = @corners.frontage else fail refusal
-  moved = frontage.within_reach(space) else fail refusal
-  rests_on = @corners.contacts(moved)
-
-  // The refusal is already at least as close as either of these would be.
-  if not @load.is_supported(moved, contact_area(rests_on)) or not frontage.has_room(moved) {
-    fail refusal
-  }
-
-  // This is much quicker than the check for access.
-  if refusal is :would_crush(_) and @weak_spots.cap(@load, moved, rests_on).rules_out(box.weight) {
-    fail refusal
-  }
-
-  {
-    @load.check_footing(box, moved, rests_on)
-    @weak_spots.check_weight(@load, box, rests_on)
-  } catch other {
-    fail closer(refusal, other)
-  }
-
-  moved
+  spot = @find_spot_in_rows(box) else @find_spot(box)
+  @corners.record(@load.add(id, box, spot.orientation, spot.space.x, spot.space.y))
 }

@@ -20,6 +20,6 @@ test "a box is moved toward the door from a corner that's one of many in the air
 
   // The corner at (0, 4, 5) is behind box 12, and comes before the one on top of box 13.
   var search = Search { load, turning: :for_corner, corners }
-  (_, space) = search.find_spot(Box { ..sheet, height: 7 })
+  space = search.find_spot(Box { ..sheet, height: 7 }).space
   expect (space.x, space.y, space.z) == (5, 4, 5)
 }

@@ -24,6 +24,10 @@ pub fn Space.x_end(self) -> Int { @x + @length }
 pub fn Space.y_end(self) -> Int { @y + @width }
 pub fn Space.top(self) -> Int { @z + @height }
 
+internal fn Space.extent(self) -> Extent {
+  Extent { length: @length, width: @width, height: @height }
+}
+
 internal fn Space.base_area(self) -> Area { @length * @width }
 
 internal fn Space.is_inside(self, container: Container) -> Bool {
