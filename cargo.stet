@@ -110,7 +110,11 @@ internal fn Box.gets_inside(self, container: Container) -> Bool {
 // Of the orientations that pass any door, the first that fits the most such boxes in plain rows,
 // stacked no higher than their load limit allows.
 internal fn Box.best_for_rows(self, container: Container) -> Orientation? {
-  claim if result is some(orientation) { @orientations.has(orientation) }
+  claim if result is some(orientation) {
+    @orientations.has(orientation)
+      and container.holds(@extent(orientation))
+      and container.lets_in(@extent(orientation))
+  }
 
   var best: Orientation? = none, most: i128 = 0
   for orientation in @orientations {

@@ -142,6 +142,12 @@ fn Search.offer_each(edit self, boxes: [Box], queue: [Size]) -> List<Leftover> {
 fn Search.place(edit self, id: Size, box: Box) fails Reason {
   proved require @corners.thinnest <= box.thinnest_side()
   claim if fails reason { @load == old @load and @load.explains(box, reason) }
+  claim if succeeds {
+    @load.placements.last() is some(placed)
+      and @load.placements == old @load.placements + [placed]
+      and placed.id == id
+      and placed.box == box
+  }
 
   if not box.fits_inside(@load.container) { fail :too_large }
   if not box.gets_inside(@load.container) { fail :wont_pass_door }

@@ -20,15 +20,21 @@ fn Misses.note(edit self, reason: Reason) { @closest = closer(@closest, reason) 
 // No reason is closer than crushing, so after that one refusal is as good as another.
 fn Misses.have_crushed(self) -> Bool { @closest is :would_crush(_) }
 
+spec fn Misses.are_fair(self, box: Box, load: Load) -> Bool {
+  load.placements.is_empty() or load.is_to_blame(box, @closest)
+}
+
 fn Search.find_spot(edit self, box: Box) -> Spot fails Reason {
-  proved require @corners.thinnest <= box.thinnest_side()
+  proved require @corners.thinnest <= box.thinnest_side() and can_enter(box, @load.container)
   claim if succeeds { is_allowed(result, box, @load) }
-  claim if fails reason and can_enter(box, @load.container) { @load.is_to_blame(box, reason) }
+  claim if fails reason { @load.is_to_blame(box, reason) }
 
   @corners.open_for_moving(box)
   thinnest = box.thinnest_side()
   var misses = Misses {}
   for at in 0..@corners.open.size {
+    invariant if @load.placements.is_empty() { at == 0 } else { misses.are_fair(box, @load) }
+
     if @can_skip(@corners.open[at], thinnest, misses) { continue }
     if @best_spot_at(at, box, edit misses) is some(spot) { return spot }
   }
@@ -57,10 +63,24 @@ fn Search.find_spot_in_rows(edit self, box: Box) -> Spot? {
 // Of the orientations that the open corner at this place in the sweep takes, there or nearer the
 // door, chooses the first with the most capacity.
 fn Search.best_spot_at(edit self, at: Size, box: Box, edit misses: Misses) -> Spot? {
-  proved require at < @corners.open.size
+  proved require at < @corners.open.size and misses.are_fair(box, @load)
+  proved require @corners.thinnest <= box.thinnest_side() and can_enter(box, @load.container)
+  claim @corners.open.size == old @corners.open.size and misses.are_fair(box, @load)
+  claim if result is some(spot) {
+    is_allowed(spot, box, @load)
+  } else {
+    not @load.placements.is_empty()
+  }
 
   var best: Spot? = none, best_capacity: i128 = 0
-  for orientation in box.orientations {
+  for tried, orientation in box.orientations {
+    invariant misses.are_fair(box, @load)
+    invariant if best is some(spot) {
+      is_allowed(spot, box, @load)
+    } else if @load.placements.is_empty() {
+      every done in box.orientations[..tried] { not enters_as(box, done, @load.container) }
+    }
+
     extent = box.extent(orientation)
     corner = @corners.open[at]
     if not corner.has_room(extent) or not @load.container.lets_in(extent) { continue }
