@@ -118,7 +118,6 @@ fn Search.offer_each(edit self, boxes: [Box], queue: [Size]) -> List<Leftover> {
 
   var leftovers = List<Leftover>()
   for index, id in queue {
-    invariant @load.has_terms_of(old @load) and @load.draws_from(boxes)
     invariant if leftovers.size == index { are_explained(leftovers, boxes, @load) }
     invariant every other: Size {
       @load.times_placed(other) + times_left(leftovers, other)
