@@ -7,23 +7,7 @@ part of filling
 
 data Spot { orientation: Orientation, space: Space }
 
-// What has come of the attempts to place one box.
-type Misses {
-  // The reason from the attempt that got furthest.
-  closest: Reason = :no_room,
-  // The y, z and orientation of each attempt nearer the door, in a crowded load.
-  moves: Set<(Position, Position, Orientation)> = Set(),
-}
-
-fn Misses.note(edit self, reason: Reason) { @closest = closer(@closest, reason) }
-
-// No reason is closer than crushing, so after that one refusal is as good as another.
-fn Misses.have_crushed(self) -> Bool { @closest is :would_crush(_) }
-
-spec fn Misses.are_fair(self, box: Box, load: Load) -> Bool {
-  load.placements.is_empty() or load.is_to_blame(box, @closest)
-}
-
+// The box has to fit the empty container, and pass its door.
 fn Search.find_spot(edit self, box: Box) -> Spot fails Reason {
   proved require @corners.thinnest <= box.thinnest_side() and can_enter(box, @load.container)
   claim if succeeds { is_allowed(result, box, @load) }
@@ -42,7 +26,25 @@ fn Search.find_spot(edit self, box: Box) -> Spot fails Reason {
   fail misses.closest
 }
 
-// Load.add may be given this spot, and won't refuse it if the load is empty.
+// What has come of the attempts to place one box.
+type Misses {
+  // The reason from the attempt that got furthest.
+  closest: Reason = :no_room,
+  // The y, z and orientation of each attempt nearer the door, in a crowded load.
+  moves: Set<(Position, Position, Orientation)> = Set(),
+}
+
+fn Misses.note(edit self, reason: Reason) { @closest = closer(@closest, reason) }
+
+// No reason is closer than crushing, so after that one refusal is as good as another.
+fn Misses.have_crushed(self) -> Bool { @closest is :would_crush(_) }
+
+// The reason is one that this load could give. An empty load refuses nothing, so it needs none.
+spec fn Misses.are_fair(self, box: Box, load: Load) -> Bool {
+  load.placements.is_empty() or load.is_to_blame(box, @closest)
+}
+
+// The box may lie this way and passes any door. In an empty load, it also fits at the first corner.
 spec fn is_allowed(spot: Spot, box: Box, load: Load) -> Bool {
   box.orientations.has(spot.orientation)
     and passes_as(box, spot.orientation, load.container)
