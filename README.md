@@ -1,8 +1,11 @@
 # stacking
 
-A Stet package that places boxes in containers, with rules for support, crushing and which side is up. It returns each box's position, orders for loading and unloading, and the reason that each leftover box was rejected.
+This Stet package works out whether boxes really fit in a van, a crate or a shipping container, and how to load them. It's for shipping, storage and moving programs. It makes sure that each box is supported, isn't crushed, has an allowed side up and doesn't sit on one that leaves earlier. You get each box's position, orders for loading and unloading, and a reason for each box that was left over.
 
-Add it to your program with `stet add PATH/TO/THIS/FOLDER local/stacking`.
+Read [Limits](#limits) before you load anything real. In particular, the package doesn't check that a stack will balance.
+
+## Packing a load
+Add the package to your program with `stet add PATH/TO/THIS/FOLDER local/stacking`. Then describe your boxes and containers, and call `pack`.
 
 ```stet
 import local/stacking { Box, Container, any_side_up, pack }
@@ -31,10 +34,10 @@ Put box 0 at (0, 0, 30), upright
 Box 1 stays behind: it would crush box 0
 ```
 
-demo/main.stet is a longer example, with a van that has a door, and two stops.
+The books go on the floor, with one box of eggs on top. The crate has room for the other, but eggs can't carry anything. demo/main.stet is a longer example, with a van that has a door, and two stops.
 
-## What you give it
-Use whole numbers in any units. Lengths go from 1 to 10^9, and weights from 0 to 10^12. A number outside its range is a panic, so check outside input with `Length.of(n)`, `Weight.of(n)`, `Reach.of(n)` or `Percent.of(n)`. A box's or a container's id is its position in your list.
+### What you give it
+Sizes and weights are whole numbers, in any units. A box's or a container's id is its position in your list. The other inputs are optional.
 
 | Input | Meaning | Default |
 |-|-|-|
@@ -48,31 +51,24 @@ Use whole numbers in any units. Lengths go from 1 to 10^9, and weights from 0 to
 
 Containers are filled in the order that you list them, and each is used once. A job may mix containers with and without doors.
 
-### Boxes that only some containers could take
-Where a plan would leave a box over while a container stays empty, boxes that no later container could take get first claim on each container, if that gives a better plan. A container could take a box if, when it's empty, it holds the box, lets it in and allows its weight. A plan is better if it places more volume, or the same volume in fewer containers. The containers are still filled in the order that you list them.
-
-**That won't always find the best split.** It isn't tried if every container is in use. It also doesn't ask whether a later container will still have room: if two vans each hold one beam, cartons may fill the first and leave a beam over. Listing the containers that take the most kinds of box last often helps.
-
 ### Doors
-```stet
-door = Door { width: 1500, height: 1700, reach: 600 }
-van = Container { length: 3400, width: 1700, height: 1800, door }
-```
-A box passes the door if, as it's placed, it's no wider and no taller than the door. **The door's place in the wall, and turning a box once it's inside, aren't modeled.**
+A container is loaded from above unless you give it a door, as in `door: Door { width: 1500, height: 1700, reach: 600 }`. A box passes the door if, as it's placed, it's no wider and no taller than the door.
 
 In a container with a door, no box is in the way of one that's loaded after it, or that leaves at an earlier stop. Box B is in box A's way if they overlap across the container's width, and any of these is true. Touching isn't overlapping.
 - B is above: they overlap along the length and B is higher, with or without a gap.
 - B is in front: they overlap in height and B is nearer the door.
 - B sticks out: its face toward the door is nearer the door than A's, by more than the reach.
 
-Where others stick out too far for a box that has room at a corner, it's also tried just far enough nearer the door.
+### What you get
+`plan.loads` has a `Load` for each container that was used, with its `container_id`, `weight`, `volume()` and `placements`.
 
-## What you get
-`plan.loads` has a `Load` for each container that was used, with its `container_id`, `weight`, `volume()` and `placements`. The placements are in loading order, and each has the box's `id`, its `orientation`, the `space` that it fills and the contacts that it `rests_on`. A contact's `step` is the lower box's position in `placements`, and not its id. x runs from the back wall along the container's length, y across it and z up. `load.weight_on(step)` is the weight on top of `load.placements[step]`.
+The placements are in loading order, and a position in that list is called a step. Each placement has the box's `id`, its `orientation`, the `space` that it fills and the contacts that it `rests_on`. In a space, x runs from the back wall along the container's length, y runs across it and z runs up. A contact gives the lower box's `step`, and not its id.
 
-`load.unloading_order()` gives the boxes' ids, with a door or without: the lowest stop first, and within a stop, the reverse of the loading order.
+`load.weight_on(step)` is the weight on top of that box. A box's weight, and all that it carries, goes to the boxes under it in proportion to the area that touches each.
 
-Each of `plan.leftovers` has an `id` and a `reason`. The checks come in this order, and the reason is from the attempt that got furthest, in any container.
+`load.unloading_order()` gives the boxes' ids, with the lowest stop first. Within a stop, it's the reverse of the loading order.
+
+Each of `plan.leftovers` has an `id` and a `reason`, which is true of the finished plan. The checks come in this order, and the reason is from the attempt that got furthest, in any container.
 
 | Reason | Meaning |
 |-|-|
@@ -86,10 +82,15 @@ Each of `plan.leftovers` has an `id` and a `reason`. The checks come in this ord
 | `:would_block(id)` | It would sit on that box, which leaves earlier, or with a door, be in its way |
 | `:would_crush(id)` | It would put that box over its load limit |
 
-The search is greedy, and keeps the best of five strategies, or six if there's a door or most of the boxes are one size. So **a box may be left over even though a cleverer arrangement, or a place that isn't a corner, would hold it.** A box's weight, and all that it carries, goes to the boxes under it in proportion to the area that touches each. Toppling and sliding aren't modeled. Overhangs add up, so only a `min_support` of 100 makes sure that a stack balances.
+### How it chooses a plan
+The search takes the boxes one at a time, and tries each at the corners that the walls and the earlier boxes make. Where others stick out too far for a box that has room at a corner, it's also tried just far enough nearer the door.
+
+It does that with five strategies, or six if there's a door or most of the boxes are one size, and keeps the best plan. A plan is better if it places more volume, or the same volume in fewer containers.
+
+A container could take a box if, when it's empty, it holds the box, lets it in and allows its weight. If the best plan leaves a box over while a container stays empty, the search runs again, and gives each box first claim on the last container that could take it. The new plan is kept if it's better.
 
 ## Taking boxes off a load
-`load.without(ids)` gives a new load without those boxes. Every other box keeps its id, position, orientation and turn. The weights, volume, contacts and unloading order are those of the boxes that stay, and steps count from 0 again. The original load and its plan don't change, and the freed room isn't offered to leftovers.
+`load.without(ids)` gives a new load without those boxes. Every other box keeps its id, position, orientation and turn. The weights, volume, contacts and unloading order are those of the boxes that stay, and steps count from 0 again. The original load and its plan don't change.
 
 ```stet
 import local/stacking { Box, Container, pack }
@@ -127,84 +128,72 @@ A request that can't be met fails whole, with a `Refusal`. Only the load that wo
 | `:unsupported(id)` | That box would stay, with less than the plan's `min_support` |
 | `:crushed(id)` | That box would stay, and weight that others had borne would put it over its load limit |
 
-Packing rounds each share of weight up a little, and `without` only rounds each box's total. So in a tall stack, `weight_on` may come out slightly lower even for a box whose load hasn't changed.
+## Limits
+**Some things about a real load aren't modeled.**
+- A stack may topple or slide, whether it comes from `pack` or from `without`. Overhangs add up, so only a `min_support` of 100 makes sure that it balances.
+- The door's place in the wall isn't modeled, and nor is turning a box once it's inside.
+- Without a door, a box may still be under another's overhang when its turn comes to be unloaded.
+
+**The plan isn't always the best one.**
+- The search is greedy, so a box may be left over even though a cleverer arrangement, or a place that isn't a corner, would hold it.
+- With a door, even a nearly empty van may refuse boxes that would fit in a line on its floor.
+- First claims won't always find the best split between containers. They aren't tried if every container is in use, and they don't ask whether a later container will still have room. So if two vans each hold one beam, cartons may fill the first and leave a beam over. It often helps to list last the containers that take the most kinds of box.
+- Between equally good plans, the one returned may mix the stops more than another would.
+- The room that `without` frees isn't offered to leftovers.
+
+**Numbers have ranges, and weights are rounded.**
+- Lengths go from 1 to 10^9, and weights from 0 to 10^12. A number outside its range is a panic in your code, so check outside input with `Length.of(n)`, `Weight.of(n)`, `Reach.of(n)` or `Percent.of(n)`. An empty list of orientations is a panic too, and so is asking `weight_on` for a step that the load doesn't have.
+- Packing rounds each share of weight up a little, and `without` only rounds each box's total. So in a tall stack, `weight_on` may come out slightly lower after `without`, even for a box whose load hasn't changed.
+
+**Large jobs take seconds, and some take longer.** These times are for one core.
+- The time grows with about the square of the number of boxes that are offered to one container. If most of them are refused, twice the boxes can take 5 to 8 times as long. Each container is offered every box that's still waiting, so the time also grows with the boxes times the containers. Trying first claims doubles it.
+- Tens of thousands of boxes that overfill one container are slow. 30,000 books take 13 s, and 60,000 equal cartons with a load limit take 26 s.
+- Thin panels of different sizes are slow through a door with a reach, where 10,000 take 16 s. If their sizes vary by the millimeter, and not by the centimeter, they take a minute and a half, or 16 s with no door.
+- Cartons with a load limit that may go any side up are slow through such a door too. 15,000 equal ones take 10 s, and 10,000 of different weights for five stops take 15 s.
+- `without` takes 0.2 to 0.7 s on a load of 10,000 boxes, however few come off. That also grows with about the square of the number of boxes.
 
 ## What's proved
-`pack` and `without` always return, and never panic, for any input that their types allow. That leaves out running out of memory, and says nothing about how long it takes.
+These hold for every input that the types allow. The proofs assume that Stet's standard library and its package `big` work as they say.
 
-For every plan:
-- Each box is inside its container, in an orientation that it allows, and no two intersect.
-- Each rests on the floor, or on at least the required share of its base.
-- No box carries more than its limit, with weight passed down as above. No container does either.
-- Each box is loaded after everything beneath it, and never sits on one that leaves earlier.
-- In a container with a door, each box passes the door, and none is in the way of one that's loaded after it or leaves earlier.
-- `unloading_order()` has each of the load's boxes once, in the order given above. With a door, nothing that's still inside is in a box's way when its turn comes. **Without a door, a box may still be under another's overhang when its turn comes.**
-- Each box is placed once or left over once, and no container is used twice or listed with nothing in it.
-- No box is left over while a container that holds it, lets it in and allows its weight stays empty.
-- A leftover's reason is `:no_container`, `:too_large`, `:wont_pass_door` or `:too_heavy` exactly when the table above says so, going by the finished loads.
-- A leftover only gets one of the other five reasons if a container that's in use is large enough for it, lets it in and has the weight to spare. Any box that the reason names is in such a container, and the box that `:would_block` names leaves earlier. That the leftover really couldn't be placed is only tested.
-- `volume()` and `weight` are the totals for the load's boxes, and `rests_on` has exactly the boxes that each one sits on, with the right areas.
-- `weight_on` is never more than half a unit too low. It's at most the box's limit, and at most the weight of the boxes loaded after it.
+**`pack` and `without` always return, and never panic.** That leaves out running out of memory, and says nothing about how long they take.
 
-When boxes are taken off a load:
-- Exactly the boxes that were named come off. The others keep their ids, positions, orientations and order, in the same container and with the same `min_support`. An empty list gives the same load.
-- The new load may be empty. It keeps every other rule above that's about a single load, so its weight, volume, contacts and unloading order are those of the boxes that stay.
-- Once a box has come off, `weight_on` is right to the nearest unit, give or take a millionth of a unit.
-- If any id isn't in the load, the refusal names the first. Otherwise a request is only refused if the box that it names would stay, and really would have too little support or carry more than its limit.
+**Every load keeps the rules.** Each box is inside its container, in an orientation that it allows, and no two intersect. Each rests on the floor or on the required share of its base, is loaded after everything beneath it, and never sits on one that leaves earlier. No box carries more than its limit, and nor does a container. If there's a door, each box passes it, and nothing is in a box's way when its turn comes to be loaded or unloaded.
 
-None of these rules says that a stack won't topple or slide.
+**A load reports the truth.** Its weight, volume, contacts and unloading order are right for its boxes. `weight_on` is never more than half a unit too low, and is never above the box's limit or the weight of the boxes loaded after it.
 
-The proofs assume that Stet's standard library and its package `big` work as they say.
+**No box is lost.** Each is placed once or left over once, and none is left over while a container that could take it stays empty. No container is used twice, or listed in a plan with nothing in it.
+
+**The first four reasons are exact.** A leftover gets one of them just when the table says so. It only gets one of the other five if a container that's in use holds it, lets it in and has the weight to spare. Any box that the reason names is in such a container, and the one that `:would_block` names leaves earlier.
+
+**`without` takes off just the boxes that you name.** The others keep their places and their order, and once a box has come off, `weight_on` is right to the nearest unit, give or take a millionth. If an id isn't in the load, the refusal names the first such id. Otherwise a request is only refused if the box that it names really would have too little support or carry more than its limit.
 
 ## What's only tested
-The proofs would allow a search that put just one box in each container. So these are tested:
-- **That a box is only refused when no corner will take it,** which of the last five reasons it gets, and that a box that's named really would be in the way, blocked or crushed. tests/reasons.tests works out the corners of each finished load, and tries every waiting box at all of them, and nearer the door where others stick out.
-- **How full a container gets.** The tests fail if any percentage in the tables below falls by more than about a tenth of a point. checks/fullness.tests has the small loads, and checks/fullness.stet has the large ones, which `stet test --scripts` runs. The large ones with a door are left to slow/door_loads.sh, which is run by hand.
-- **That a cargo of boxes that are equal but for their stops is all placed if it fits a container in plain rows,** with a door or without, and in whatever order it's listed. The rows have one orientation, which passes any door. They're only as high as the load limit allows, and within the container's weight limit.
-- **That the best strategy's plan is the one returned,** when boxes get first claim, the order in which boxes are offered, and that leftovers are listed in the order of their ids.
-- **That `weight_on` isn't too high in a load from `pack`,** beyond the bounds above.
-- **Which box a refusal names** when several would fall or be crushed, and that too little support is reported first.
+The proofs would allow a search that put just one box in each container, so how well it packs is only tested. The tests check these things.
+- A box is only refused when no corner will take it. It gets the right one of the last five reasons, and a box that's named really would be in the way, blocked or crushed.
+- A cargo of boxes that are equal but for their stops is all placed if it fits a container in plain rows, with a door or without, and in whatever order it's listed. The rows have one orientation, which passes any door, and keep within the limits on load and weight.
+- The best strategy's plan is the one returned, boxes are offered in the right order and get first claim when they should, and leftovers are listed in the order of their ids.
+- In the generated loads from `pack`, `weight_on` isn't too high either.
+- `without` reports too little support before crushing, and names the right box when several would fall or be crushed.
+- No percentage in the table below falls by more than about a tenth of a point.
+- The time grows no faster than it should, and flat boxes and weak cartons take no more than a few times as long as parcels. No test checks a time in seconds.
 
-tests/audit.tests also checks the proved rules on generated plans and removals, cell by cell, with none of the package's own geometry. test/checks.sh checks how the time grows, and that flat boxes and weak cartons take no more than a few times as long as parcels. The times below aren't tested in seconds.
+The tests also check the proved rules on generated plans and removals, cell by cell, with none of the package's own geometry. `stet test --scripts` runs them all, except for the large loads through a door, which slow/door_loads.sh checks by hand.
 
-## What's checked as it runs
-A number outside its range, an empty list of orientations, or a step that `weight_on`'s load doesn't have is a panic in the code that supplied it.
+## How full and how fast
+A container's worth of ordinary cartons takes about a millisecond, and 10,000 boxes take seconds.
 
-## Speed
-bench/main.stet fills 20-foot containers with random cartons. These are its figures on one core.
+bench/main.stet gave these figures on one core, for random cartons in containers of 5870 × 2330 × 2200 mm. The door is 2320 × 2100 mm.
 
-| Cargo | Full, with support alone | Full, with limits, stops and this side up | Time |
-|-|-|-|-|
-| 150 boxes of 20 kinds, one container | 83% | 78% | under 1 ms |
-| 10,000 different boxes, as many containers as they need | 78% | 71% | 0.5 to 1.3 s |
-| 10,000 different small parcels, one container | 76% | 53% | 2 to 8 s |
-
-The same cargo is loaded here through a door of 2320 × 2100 mm.
-
-| Cargo | Reach | Full, with support alone | Full, with limits, stops and this side up | Time |
+| Cargo | Loaded | Full, with support alone | Full, with load limits, stops and this side up | Time |
 |-|-|-|-|-|
-| 150 boxes of 20 kinds | 1 m | 74% | 67% | about 1 ms |
-| | 0 | 74% | 66% | about 1 ms |
-| 10,000 different boxes | 1 m | 65% | 55% | 4 s |
-| | 0 | 63% | 52% | 5 s |
-| 10,000 different small parcels | 1 m | 74% | 43% | 3 to 10 s |
-| | 0 | 62% | 30% | 8 to 12 s |
+| 150 boxes of 20 kinds, in one container | From above | 83% | 78% | under 1 ms |
+| | By a door with a reach of 1 m | 74% | 67% | about 1 ms |
+| | By a door with a reach of 0 | 74% | 66% | about 1 ms |
+| 10,000 different boxes, in as many as they need | From above | 78% | 71% | 0.5 to 1.3 s |
+| | By a door with a reach of 1 m | 65% | 55% | 4 s |
+| | By a door with a reach of 0 | 63% | 52% | 5 s |
+| 10,000 different small parcels, in one container | From above | 76% | 53% | 2 to 8 s |
+| | By a door with a reach of 1 m | 74% | 43% | 3 to 10 s |
+| | By a door with a reach of 0 | 62% | 30% | 8 to 12 s |
 
-bench/hard_cargo.stet has cargo that's harder to search, each in one 20-foot container.
-
-| Cargo | Time |
-|-|-|
-| 10,000 books of different sizes | 1 s |
-| 20,000 of them | 2 s |
-| 10,000 panels of different sizes, 3 mm thick | 5 s |
-| 15,000 equal cartons with a load limit, through a door with a reach | 2 s |
-| 10,000 cartons of one size and different weights, with a load limit | 2 s |
-
-**These are known to be slower.**
-- Thin panels of different sizes, through a door with a reach. The 10,000 above take 16 s with a reach of 600 mm. If their sizes vary by the millimeter, and not by the centimeter, they take a minute and a half, or 16 s with no door.
-- Cartons with a load limit that may go any side up, through a door with a reach. 15,000 equal ones take 10 s, and 10,000 of different weights for five stops take 15 s.
-- Tens of thousands of boxes that overfill one container. 30,000 books take 13 s, and 60,000 equal cartons with a load limit take 26 s.
-
-The time grows with about the square of the number of boxes that are offered to one container, or somewhat faster if most of them are refused. Then twice the boxes can take 5 to 8 times as long. Each container is offered every box that's still waiting, so it also grows with the boxes times the containers. Trying first claims doubles it.
-
-`without` takes 0.2 to 0.7 s on a load of 10,000 boxes, however few come off. That also grows with about the square of the number of boxes.
+It also packs harder cargo in a 20-foot container of 5898 × 2352 × 2393 mm. There, 10,000 to 20,000 books, or 10,000 to 15,000 cartons of one size with a load limit, take 1 or 2 s. 10,000 thin panels take 5 s.
