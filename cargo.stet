@@ -72,6 +72,23 @@ internal fn Box.extent(self, orientation: Orientation) -> Extent {
   }
 }
 
+// A box's extent in each orientation, in the order of Orientation.all.
+internal type Extents = [Extent; 6]
+
+// In a hot loop, looking an extent up in these is quicker than branching on the orientation.
+internal fn Box.extents(self) -> Extents {
+  claim every orientation: Orientation { result[Int(orientation)] == @extent(orientation) }
+
+  [
+    @extent(:upright),
+    @extent(:upright_turned),
+    @extent(:on_side),
+    @extent(:on_side_turned),
+    @extent(:on_end),
+    @extent(:on_end_turned),
+  ]
+}
+
 pub fn Box.volume(self) -> i128 { i128(@length) * @width * @height }
 
 internal fn Box.size(self) -> (Length, Length, Length) { (@length, @width, @height) }

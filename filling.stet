@@ -3,7 +3,7 @@
 
 part spots
 
-import ./cargo { Box, Extent, Length, Orientation }
+import ./cargo { Box, Extent, Extents, Length, Orientation }
 import ./corners { Corner, Corners }
 import ./load {
   Contact, Load, Reason, are_on, can_enter, checks_passed, closer, contact_area, enters_as, fits_as,

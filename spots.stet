@@ -15,12 +15,13 @@ fn Search.find_spot(edit self, box: Box) -> Spot fails Reason {
 
   @corners.open_for_moving(box)
   thinnest = box.thinnest_side()
+  extents = box.extents()
   var misses = Misses {}
   for at in 0..@corners.open.size {
     invariant if @load.placements.is_empty() { at == 0 } else { misses.are_fair(box, @load) }
 
     if @can_skip(@corners.open[at], thinnest, misses) { continue }
-    if @best_spot_at(at, box, edit misses) is some(spot) { return spot }
+    if @best_spot_at(at, box, extents, edit misses) is some(spot) { return spot }
   }
 
   fail misses.closest
@@ -64,9 +65,16 @@ fn Search.find_spot_in_rows(edit self, box: Box) -> Spot? {
 
 // Of the orientations that the open corner at this place in the sweep takes, there or nearer the
 // door, chooses the first with the most capacity.
-fn Search.best_spot_at(edit self, at: Size, box: Box, edit misses: Misses) -> Spot? {
+fn Search.best_spot_at(
+  edit self,
+  at: Size,
+  box: Box,
+  extents: Extents,
+  edit misses: Misses,
+) -> Spot? {
   proved require at < @corners.open.size and misses.are_fair(box, @load)
   proved require @corners.thinnest <= box.thinnest_side() and can_enter(box, @load.container)
+  proved require extents == box.extents()
   claim @corners.open.size == old @corners.open.size and misses.are_fair(box, @load)
   claim if result is some(spot) {
     is_allowed(spot, box, @load)
@@ -83,7 +91,7 @@ fn Search.best_spot_at(edit self, at: Size, box: Box, edit misses: Misses) -> Sp
       every done in box.orientations[..tried] { not enters_as(box, done, @load.container) }
     }
 
-    extent = box.extent(orientation)
+    extent = extents[Int(orientation)]
     corner = @corners.open[at]
     if not corner.has_room(extent) or not @load.container.lets_in(extent) { continue }
     if best is not none and @capacity(corner, extent) <= best_capacity { continue }
