@@ -96,10 +96,12 @@ fn Search.best_spot_at(
     if not corner.has_room(extent) or not @load.container.lets_in(extent) { continue }
     if best is not none and @capacity(corner, extent) <= best_capacity { continue }
 
-    spot = Spot { orientation, space: corner.space_for(extent) }
-    best = @try_at_corner(at, box, spot, edit misses)
-      else @try_nearer_door(box, spot, edit misses)
+    // Nearly every attempt is refused, so it's quicker to make the Spot only afterward.
+    at_corner = corner.space_for(extent)
+    space = @try_at_corner(at, box, at_corner, edit misses)
+      else @try_nearer_door(box, orientation, at_corner, edit misses)
       else continue
+    best = Spot { orientation, space }
     best_capacity = @capacity(@corners.open[at], extent)
   }
 
@@ -117,42 +119,52 @@ fn Search.capacity(self, corner: Corner, extent: Extent) -> i128 {
   i128(room.0 / extent.length) * (room.1 / extent.width) * (room.2 / extent.height)
 }
 
-fn Search.try_at_corner(edit self, at: Size, box: Box, spot: Spot, edit misses: Misses) -> Spot? {
+fn Search.try_at_corner(
+  edit self,
+  at: Size,
+  box: Box,
+  space: Space,
+  edit misses: Misses,
+) -> Space? {
   proved require at < @corners.open.size
 
   // Most attempts end here, without a search for their contacts.
-  if not @load.is_supported(spot.space, @corners.open[at].footing) {
+  if not @load.is_supported(space, @corners.open[at].footing) {
     misses.note(:unsupported)
     return none
   }
 
   // Shortcut: the box is over the cap that the corner remembers, or else over a new one.
-  extent = spot.space.extent()
+  extent = space.extent()
   uses_caps = misses.have_crushed() and @is_crowded()
   if uses_caps and @corners.open[at].rules_out(extent, box.weight) { return none }
-  rests_on = @corners.contacts(spot.space)
+  rests_on = @corners.contacts(space)
   if uses_caps {
-    cap = @weak_spots.cap(@load, spot.space, rests_on)
+    cap = @weak_spots.cap(@load, space, rests_on)
     @corners.remember(at, extent, cap)
     if cap.rules_out(box.weight) { return none }
   }
 
-  @try_spot(box, spot, rests_on, edit misses)
+  @try_space(box, space, rests_on, edit misses)
 }
 
 // Tries a box again just far enough nearer the door, if others stick out too far for it at a
 // corner.
-fn Search.try_nearer_door(edit self, box: Box, from: Spot, edit misses: Misses) -> Spot? {
+fn Search.try_nearer_door(
+  edit self,
+  box: Box,
+  orientation: Orientation,
+  from: Space,
+  edit misses: Misses,
+) -> Space? {
   frontage = try @corners.frontage
 
   // Shortcut: the box would be moved to the same place from each corner in a line.
-  if @is_crowded() and not misses.moves.add((from.space.y, from.space.z, from.orientation)) {
-    return none
-  }
+  if @is_crowded() and not misses.moves.add((from.y, from.z, orientation)) { return none }
 
   // The refusal at the corner was at least as close as a lack of support or room would be. Support
   // is the quicker to check.
-  space = try frontage.within_reach(from.space)
+  space = try frontage.within_reach(from)
   rests_on = @corners.contacts(space)
   if not @load.is_supported(space, contact_area(rests_on)) or not frontage.has_room(space) {
     return none
@@ -163,28 +175,28 @@ fn Search.try_nearer_door(edit self, box: Box, from: Spot, edit misses: Misses) 
     return none
   }
 
-  @try_spot(box, Spot { ..from, space }, rests_on, edit misses)
+  @try_space(box, space, rests_on, edit misses)
 }
 
-// Checks the load's rules for a box in a spot that has room for it.
-fn Search.try_spot(
+// Checks the load's rules for a box in a space that has room for it.
+fn Search.try_space(
   edit self,
   box: Box,
-  spot: Spot,
+  space: Space,
   rests_on: [Contact],
   edit misses: Misses,
-) -> Spot? {
+) -> Space? {
   proved require are_on(rests_on, @load.placements.size)
 
   {
-    @load.check_footing(box, spot.space, rests_on)
+    @load.check_footing(box, space, rests_on)
     @weak_spots.check_weight(@load, box, rests_on)
   } catch refusal {
     misses.note(refusal)
     return none
   }
 
-  spot
+  space
 }
 
 // Shortcuts past a whole corner, for a box with this thinnest side.
