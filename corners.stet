@@ -59,9 +59,9 @@ pub fn Corner.has_room(self, extent: Extent) -> Bool {
 
 pub fn Corner.narrowest_way(self) -> Int { min(@length, min(@width, @height)) }
 
+// An extent has at most one cap. Finding that first, and then testing it, is slower than this.
 pub fn Corner.rules_out(self, extent: Extent, weight: Weight) -> Bool {
-  (_, cap) = @caps.first_where(((tried, _)) => tried == extent) else return false
-  cap.rules_out(weight)
+  @caps.any(((tried, cap)) => tried == extent and cap.rules_out(weight))
 }
 
 // Takes away the room that an obstacle fills, along with all the room under it.
