@@ -27,7 +27,7 @@ fn panel(i: Int) -> Box {
   Box { length: 400 + 10 * (37 * i % 81), width: 300 + 10 * (53 * i % 61), height: 3, weight: 500 }
 }
 
-const carton_on_end = Box {
+pub const carton_on_end = Box {
   length: 130,
   width: 70,
   height: 50,
@@ -36,7 +36,7 @@ const carton_on_end = Box {
   orientations: [:on_end],
 }
 
-fn weighed_carton(i: Int) -> Box {
+pub fn weighed_carton(i: Int) -> Box {
   Box {
     length: 200,
     width: 150,
